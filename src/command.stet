@@ -1,0 +1,40 @@
+// Turns a line that a player typed into a command.
+
+const max_name_size = 12
+const default_studio = "main"
+
+// Other players see names, so one can't hold anything that could pass for the server's own words
+// or steer a terminal.
+pub type Name = Text where is_name(it)
+
+fn is_name(word: Str) -> Bool {
+  1 <= word.size <= max_name_size and word.bytes.all(byte => byte.is_letter() or byte.is_digit())
+}
+
+pub type Command = join(name: Name, studio: Name) | help | quit
+
+// Why a command wasn't carried out, in words for the player who sent it.
+pub data Refusal { reason: Text }
+
+pub fn refusal(reason: Str) -> Refusal { Refusal { reason } }
+
+// Case doesn't matter, in commands or in names.
+pub fn parse(line: Str) -> Command fails Refusal {
+  lowered = line.lower_ascii()
+  match lowered.words().list() {
+    ["join", name] => :join(parse_name(name), default_studio)
+    ["join", name, studio] => :join(parse_name(name), parse_name(studio))
+    ["join", ..] => fail refusal("Type 'join NAME', or 'join NAME STUDIO'.")
+    ["help"] => :help
+    ["quit"] => :quit
+    else => fail refusal("That isn't a command. Type 'help' for the list.")
+  }
+}
+
+fn parse_name(word: Str) -> Name fails Refusal {
+  if not is_name(word) {
+    fail refusal("A name is 1 to {max_name_size} letters (a-z) or digits.")
+  }
+
+  word
+}

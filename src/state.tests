@@ -1,0 +1,16 @@
+test "nothing is kept once a studio's last player has left" {
+  var state = State {}, tx = Tx.for_test()
+  seats = ["ann", "bob"].map(name => Seat { studio: "main", name })
+  for seat in seats { state.join(edit tx, seat) }
+  for seat in seats { state.leave(edit tx, seat) }
+  expect state.studios.is_empty() and state.outboxes.is_empty()
+}
+
+test "an outbox that overflows ends with a goodbye, and takes no more" {
+  var outbox = Outbox {}
+  outbox.add("x".repeat(max_outbox_size))
+  expect not outbox.is_last
+  outbox.add("one\n")
+  outbox.add("two\n")
+  expect outbox.is_last and outbox.text.ends_with("xYou fell too far behind. Goodbye.\n")
+}

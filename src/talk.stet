@@ -1,0 +1,92 @@
+// Handles one connection: it reads the player's lines, and sends the replies and the studio's news.
+import net
+import shared_state
+import tasks
+import server/listener
+import ./command { Refusal, refusal }
+import ./manual
+import ./state { Seat, Shared }
+
+const max_line_size = 256
+
+pub const options: listener.Options = listener.Options {
+  idle_timeout: 10m,  // for a visitor who hasn't joined
+  read_timeout: 10m,
+  shutdown_timeout: 4s,
+  files_per_connection: 0,
+  memory_per_connection: 96 << 10,  // most of it for a full outbox
+  limits: tasks.Limits { cpu: :per_slice(10s), memory: 4 << 20 },
+}
+
+// However a connection ends, even in a panic, its Player is dropped, and that frees the seat.
+unique type Player { seat: Seat } cleanup leave(seat)
+
+fn leave(seat: Seat) {
+  shared_state.change(Shared, (state, tx) => state.leave(edit tx, seat))
+}
+
+type Session { player: Player? = none, has_quit: Bool = false }
+
+pub fn handle_connection(edit connection: listener.Connection) {
+  var session = Session {}
+  connection.send("{manual.welcome}\n")
+  while not session.has_quit {
+    if session.player is some(player) {
+      // A player may only listen. TCP keepalive drops a dead one.
+      connection.idle_timeout = forever
+      outbox = shared_state.change(Shared, (state, _) => state.take_outbox(player.seat))
+      connection.send(outbox.text)
+      if outbox.is_last { return }
+    }
+
+    connection.mark_idle()
+    line = session.read_line(edit connection) catch :too_long {
+      connection.skip_line()
+      connection.send("Sorry: That line is too long.\n")
+      continue
+    }
+
+    typed = (line else continue).utf8_lossy()
+    if typed.is_blank() { continue }
+    reply = session.run(typed) catch Refusal(refused) { "Sorry: {refused.reason}" }
+    if reply is some(text) { connection.send("{text}\n") }
+  }
+}
+
+// Returns none if there's news to send before a whole line has arrived.
+fn Session.read_line(self, edit connection: listener.Connection) -> List<u8>? {
+  player = @player else return connection.read_line(max_line_size)
+  connection.read_line_or(
+    max_line_size,
+    player.seat.notify(),
+    () => shared_state.read(Shared, state => state.has_output(player.seat)),
+  )
+}
+
+// Returns the reply, or none if that went to the player's outbox.
+fn Session.run(edit self, line: Str) -> Text? {
+  match command.parse(line) {
+    :help => manual.help
+    :quit => {
+      @has_quit = true
+      "Goodbye."
+    }
+    :join(name, studio) => {
+      if @player is not none { fail refusal("You already have a seat.") }
+      seat = Seat { studio, name }
+      shared_state.change(Shared, (state, tx) => state.join(edit tx, seat))
+      @player = Player { seat }
+      none
+    }
+  }
+}
+
+// The listener calls this whenever a connection ends, unless handle_connection returned normally.
+pub fn send_goodbye(socket: net.Conn, reason: listener.EndReason) {
+  match reason {
+    :full => _ = Net.write(socket, "The server is full. Try again later.\n")
+    :draining => _ = Net.write(socket, "The server is shutting down. Goodbye.\n")
+    :idle => _ = Net.write(socket, "You were quiet for too long. Goodbye.\n")
+    :too_long | :stopped(_) | :closed | :aborted => {}
+  }
+}
