@@ -1,0 +1,143 @@
+// The weather map: how a seed lays it out, what each presenter sees of it, and how it moves.
+import arrays
+import random { Rng }
+import ./scoring { Forecast, Percent, Rainfall, town_count }
+
+pub const width = 17
+pub const height = 11
+pub const wind_speed = 3
+const storm_count = 8
+const town_gap = 3
+
+pub const town_names: [Str; town_count] = ["Ashby", "Corfe", "Dover", "Elgin"]
+
+pub table Color | letter: Str {
+  red           | "R"
+  green         | "G"
+  blue          | "B"
+  yellow        | "Y"
+  purple        | "P"
+  orange        | "O"
+}
+
+// The way that the wind carries the storms. North is up.
+pub table Wind | dx: Int | dy: Int {
+  east         | 1       | 0
+  west         | -1      | 0
+  south        | 0       | 1
+  north        | 0       | -1
+}
+
+pub data Square { x: Int, y: Int }
+
+// A storm's chance, in tenths, of lasting until it arrives.
+pub type Strength = Int where 1 <= it <= 9
+
+pub data Storm { color: Color, strength: Strength, at: Square }
+
+// The whole map. Its storms are private, so that other modules can only get at them by a View.
+pub type Sky { wind: Wind, towns: [Square; town_count], storms: List<Storm> }
+
+// The map as one presenter sees it.
+pub type View {
+  pub readonly jacket: Color,
+  pub readonly wind: Wind,
+  pub readonly towns: [Square; town_count],
+  pub readonly storms: List<Storm>,
+}
+  claim every storm in @storms { storm.color != @jacket }
+
+pub fn Sky.seen_by(self, jacket: Color) -> View {
+  claim result.jacket == jacket and result.wind == @wind and result.towns == @towns
+  claim every storm in @storms { result.storms.has(storm) == (storm.color != jacket) }
+  claim every storm in result.storms { @storms.has(storm) }
+
+  View {
+    jacket,
+    wind: @wind,
+    towns: @towns,
+    storms: @storms.filter(storm => storm.color != jacket),
+  }
+}
+
+// The storms' colors are dealt in turn from `jackets`, so that everyone misses some.
+pub fn Sky.new(seed: u64, round_number: Int, jackets: [Color]) -> Sky {
+  require not jackets.is_empty()
+
+  var rng = random.stream(seed, round_number)
+  wind = Wind.all[rng.below(Wind.all.size)]
+  towns = place_towns(edit rng, wind)
+  first_jacket = rng.below(jackets.size)
+  var storms = List<Storm>()
+  while storms.size < storm_count {
+    // Each storm starts near enough to some town's upwind square to threaten that town.
+    upwind = towns[rng.below(town_count)].blown(wind, -wind_speed)
+    at = upwind.wobbled(edit rng).wobbled(edit rng)
+    if towns.has(at) or storms.any(storm => storm.at == at) { continue }
+    color = jackets[(first_jacket + storms.size) % jackets.size]
+    storms.push(Storm { color, strength: rng.between(4, 9), at })
+  }
+
+  Sky { wind, towns, storms }
+}
+
+// Leaves two squares around each town's upwind square, so that its storms start on the map.
+fn place_towns(edit rng: Rng, wind: Wind) -> [Square; town_count] {
+  loop {
+    var towns = [Square { x: 0, y: 0 }; town_count]
+    for edit town in towns {
+      upwind = Square { x: rng.between(2, width - 3), y: rng.between(2, height - 3) }
+      town = upwind.blown(wind, wind_speed)
+    }
+
+    is_spread = towns.all(town => towns.count(other => town.distance(other) < town_gap) == 1)
+    if is_spread and towns.all(town => town.is_on_map()) { return towns }
+  }
+}
+
+fn Square.is_on_map(self) -> Bool { 0 <= @x < width and 0 <= @y < height }
+
+// A diagonal step counts as one.
+fn Square.distance(self, other: Square) -> Int { max((@x - other.x).abs(), (@y - other.y).abs()) }
+
+fn Square.blown(self, wind: Wind, squares: Int) -> Square {
+  Square { x: @x + wind.dx * squares, y: @y + wind.dy * squares }
+}
+
+// This square or one of the eight around it, all equally likely.
+fn Square.wobbled(self, edit rng: Rng) -> Square {
+  Square { x: @x + rng.between(-1, 1), y: @y + rng.between(-1, 1) }
+}
+
+pub fn Storm.rains_on(self, square: Square) -> Bool { @at.distance(square) <= 1 }
+
+// What happened when the storms moved. `sky` has those that lasted, where they ended up.
+pub type Weather { pub readonly sky: Sky, pub readonly rainfall: Rainfall }
+
+pub fn Sky.move_storms(self, edit dice: Rng) -> Weather {
+  var storms = List<Storm>()
+  for storm in @storms {
+    if dice.below(10) >= storm.strength { continue }
+    storms.push(Storm { ..storm, at: storm.at.blown(@wind, wind_speed).wobbled(edit dice) })
+  }
+
+  rainfall = arrays.map(@towns, town => storms.any(storm => storm.rains_on(town)))
+  Weather { sky: Sky { wind: @wind, towns: @towns, storms }, rainfall }
+}
+
+// What someone who saw every storm would forecast, to the nearest percent.
+pub fn Sky.true_odds(self) -> Forecast { arrays.map(@towns, town => @chance_of_rain(town)) }
+
+fn Sky.chance_of_rain(self, town: Square) -> Percent {
+  var dry = 1.0
+  for storm in @storms {
+    aim = storm.at.blown(@wind, wind_speed)
+    ninths = wobbles_in_reach(aim.x - town.x) * wobbles_in_reach(aim.y - town.y)
+    dry *= 1.0 - F64(storm.strength * ninths) / 90.0
+  }
+
+  (100.0 * (1.0 - dry)).round().to_int(0, 100) else panic("a chance is between 0 and 1")
+}
+
+// Of the three wobbles along one axis, how many leave a storm within a square of the town.
+fn wobbles_in_reach(offset: Int) -> Int { max(3 - offset.abs(), 0) }
