@@ -1,0 +1,61 @@
+// Draws a presenter's map in plain text. It's given only a View, which has none of their color.
+import ./sky { Square, View, height, town_names, width, wind_speed }
+
+// The map to study. A storm is its color's letter and its strength, as in R7.
+pub fn before(view: View) -> Text {
+  grid = draw(view, square => {
+    storm = view.storms.first_where(storm => storm.at == square) else return " . "
+    "{storm.color.letter}{storm.strength} "
+  })
+
+  "{grid}\n{wind_line(view)}\n{jacket_line(view)}"
+}
+
+// The map once the storms have moved, with the rain that falls around each.
+pub fn after(view: View) -> Text {
+  grid = draw(view, square => {
+    if view.storms.first_where(storm => storm.at == square) is some(storm) {
+      return "/{storm.color.letter}/"
+    }
+
+    if view.storms.any(storm => storm.rains_on(square)) { "///" } else { " . " }
+  })
+
+  "{grid}\n{jacket_line(view)}"
+}
+
+// `cell` gives the three characters for a square that has no town.
+fn draw(view: View, cell: fn(Square) -> Text) -> Text {
+  border = "+{"---".repeat(width)}+"
+  var text = "{border}\n"
+  for y in 0..height {
+    text.add("|")
+    for x in 0..width {
+      square = Square { x, y }
+      text.add(if view.towns.find(square) is some(town) { marker(town) } else { cell(square) })
+    }
+
+    text.add("|")
+    if town_names.get(y) is some(name) { text.add("  {marker(y)} {name}") }
+    text.add("\n")
+  }
+
+  text + border
+}
+
+fn marker(town: Int) -> Text { "[{town_names[town].first_bytes(1)}]" }
+
+fn wind_line(view: View) -> Text {
+  direction = match view.wind {
+    :east => "east (right) >>>"
+    :west => "west (left) <<<"
+    :south => "south (down) vvv"
+    :north => "north (up) ^^^"
+  }
+
+  "The wind will carry each storm {wind_speed} squares {direction}"
+}
+
+fn jacket_line(view: View) -> Text {
+  "Your jacket is {view.jacket.name}, so you can't see {view.jacket.name} storms."
+}
