@@ -1,4 +1,5 @@
 // Turns a line that a player typed into a command.
+import ./scoring { Forecast, Percent }
 
 const max_name_size = 12
 const default_studio = "main"
@@ -11,7 +12,10 @@ fn is_name(word: Str) -> Bool {
   1 <= word.size <= max_name_size and word.bytes.all(byte => byte.is_letter() or byte.is_digit())
 }
 
-pub type Command = join(name: Name, studio: Name) | help | quit
+pub type Command = join(name: Name, studio: Name) | act(Action) | help | quit
+
+// What a player can do once they have a seat.
+pub type Action = start | look | forecast(Forecast)
 
 // Why a command wasn't carried out, in words for the player who sent it.
 pub data Refusal { reason: Text }
@@ -21,10 +25,14 @@ pub fn refusal(reason: Str) -> Refusal { Refusal { reason } }
 // Case doesn't matter, in commands or in names.
 pub fn parse(line: Str) -> Command fails Refusal {
   lowered = line.lower_ascii()
-  match lowered.words().list() {
+  words = lowered.words().list()
+  match words {
     ["join", name] => :join(parse_name(name), default_studio)
     ["join", name, studio] => :join(parse_name(name), parse_name(studio))
     ["join", ..] => fail refusal("Type 'join NAME', or 'join NAME STUDIO'.")
+    ["start"] => :act(:start)
+    ["look"] => :act(:look)
+    ["forecast", ..] => :act(:forecast(parse_forecast(words[1..])))
     ["help"] => :help
     ["quit"] => :quit
     else => fail refusal("That isn't a command. Type 'help' for the list.")
@@ -37,4 +45,18 @@ fn parse_name(word: Str) -> Name fails Refusal {
   }
 
   word
+}
+
+fn parse_forecast(words: [Str]) -> Forecast fails Refusal {
+  [a, b, c, d] =
+    words else fail refusal("Give four chances, one for each town, such as 70 5 40 90.")
+  [parse_percent(a), parse_percent(b), parse_percent(c), parse_percent(d)]
+}
+
+fn parse_percent(word: Str) -> Percent fails Refusal {
+  if word.trim_suffix("%").parse_digits(10) is some(number) and Percent.of(number) is some(chance) {
+    return chance
+  }
+
+  fail refusal("A chance is a whole percentage, from 0 to 100.")
 }

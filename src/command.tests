@@ -14,3 +14,10 @@ test "any line is either a command or refused" (line: Text) {
     return
   }
 }
+
+expect parse("forecast 0 100 5% 070") == :act(:forecast([0, 100, 5, 70]))
+
+test "a forecast is four whole percentages" {
+  last = each("", "4 5", "101", "-1", "+1", "0.5", "50.0", "1e1", "%", "5%%", "x", "9".repeat(30))
+  expect parse("forecast 1 2 3 {last}") fails Refusal { .. }
+}

@@ -1,4 +1,4 @@
-// forecaster --listen HOST:PORT
+// forecaster --listen HOST:PORT [--seed N]
 //
 // Serves The Vanishing Forecaster to plain line-by-line clients.
 
@@ -7,17 +7,19 @@ import net
 import tasks
 import server/listener
 import ./state { Shared }
+import ./studio { Settings }
 import ./talk
 
 // Serves The Vanishing Forecaster, a forecasting contest for three to six players.
 data Options is cli.Cli {
   listen: net.Address,  // where players connect
+  seed: u64?,           // give every contest the same maps, in place of new and secret ones
 }
 
 // The exit code is 2 for a bad option, and 1 for any other failure.
 fn main() {
-  Options { listen: address } = cli.read<Options>("forecaster")
-  with Shared = state.new() {
+  Options { listen: address, seed } = cli.read<Options>("forecaster")
+  with Shared = state.new(Settings { seed }) {
     has_listened = listener.serve(
       address.host,
       address.port,

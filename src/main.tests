@@ -5,7 +5,7 @@ import server/scenarios { checkpoint, close, send_sigterm, wait, write_bytes }
 with scenarios
 
 fn with_server(scenario: fn()) {
-  scenarios.run(main, settings: ["--listen", "127.0.0.1:8090"], scenario)
+  scenarios.run(main, settings: ["--listen", "127.0.0.1:8090", "--seed", "7"], scenario)
 }
 
 // Sends a line on the named connection, which stays open, and returns what arrives.
@@ -79,5 +79,67 @@ test "a shutdown says goodbye, and doesn't wait for the players" {
     expect since.exit_codes() == [0]
     expect checkpoint().at - since.at < 1000
     expect receive("ann") == "The server is shutting down. Goodbye.\n"
+  })
+}
+
+const cast: List<Text> = ["ann", "bob", "cat"]
+
+// Returns what each of the cast is sent as the first round opens.
+fn start_contest() -> List<Text> {
+  for name in cast { _ = join(name) }
+  for name in cast { _ = receive(name) }
+  [send("ann", "start"), receive("bob"), receive("cat")]
+}
+
+test "a contest needs three presenters, and nobody joins it halfway" {
+  with_server(() => {
+    expect send("ann", "start").ends_with("Sorry: Take a seat first, with 'join NAME'.\n")
+    _ = join("ann")
+    _ = join("bob")
+    expect send("bob", "start") == "Sorry: Waiting for 1 more presenter.\n"
+    expect send("bob", "forecast 1 2 3 4").starts_with("Sorry: There's no contest on.")
+    _ = join("cat")
+    expect send("cat", "start").contains("=== ROUND 1 OF 3 ===")
+    expect send("cat", "start") == "Sorry: The contest has already started.\n"
+    expect join("dan").contains("Sorry: That studio is on air.")
+  })
+}
+
+test "each presenter gets the same map, less their own color" {
+  with_server(() => {
+    pages = start_contest()
+    expect pages[0].contains("Your jacket is red") and pages[2].contains("Your jacket is blue")
+    expect pages[0].contains("| .  .  .  .  .  .  .  .  .  .  .  . B5 B5  .  .  . |")
+    expect pages[1].contains("| .  .  .  .  .  .  .  .  .  . R8  . B5 B5  .  .  . |")
+    expect pages[2].contains("| .  .  .  .  .  .  .  .  .  . R8  .  .  .  .  .  . |")
+  })
+}
+
+test "presenters announce in turn, and hear the earlier forecasts first" {
+  with_server(() => {
+    expect start_contest().map(page => page.contains("YOUR TURN")) == [true, false, false]
+    expect send("bob", "forecast 1 2 3 4") == "Sorry: Not now. ann is on air.\n"
+
+    said = "ann (red) says: Ashby 10%, Corfe 20%, Dover 30%, Elgin 40%.\n"
+    expect send("ann", "forecast 10 20 30 40") == "{said}bob is on air.\n"
+    expect receive("bob").starts_with("{said}YOUR TURN.")
+    expect send("ann", "forecast 1 2 3 4") == "Sorry: Not now. bob is on air.\n"
+    expect send("cat", "look").contains("ann (red)                  10%      20%      30%      40%")
+  })
+}
+
+test "the turn passes over presenters who have left" {
+  with_server(() => {
+    _ = start_contest()
+    close("bob")
+    wait(1s)
+    close("ann")
+    expect receive("cat").starts_with("""
+      bob has left.
+      ann has left.
+      Dead air: ann gives no forecast.
+      Dead air: bob gives no forecast.
+      YOUR TURN.
+      """)
   })
 }

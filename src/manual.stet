@@ -8,6 +8,9 @@ pub const welcome = """
 
 pub const help = """
   join NAME [STUDIO]    take a seat, in the studio 'main' unless you name one
+  start                 begin a contest, once the studio has three to six players
+  forecast A C D E      in your turn, announce each town's chance of rain
+  look                  show your map and the forecasts again
   help                  show this list
   quit                  leave
   """

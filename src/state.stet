@@ -2,8 +2,9 @@
 // change runs on a draft, so a refusal or a panic leaves it as it was.
 import shared_state { SharedState, Table, Tx, Visitor }
 import tasks
+import ./command { Action }
 import ./mail { Mail }
-import ./studio { Studio }
+import ./studio { Settings, Studio }
 
 const max_outbox_size = 64 << 10  // A player who falls further behind than this is disconnected.
 const output_added = tasks.Notify.new()
@@ -20,19 +21,31 @@ pub fn Seat.notify(self) -> tasks.Notify { output_added.derive_from_text("{@stud
 pub data Outbox { text: Text = "", is_last: Bool = false }
 
 // Every row belongs to a connection, so the listener's limit on those bounds both tables.
-pub type State { studios: Table<Text, Studio> = Table(), outboxes: Table<Seat, Outbox> = Table() }
+pub type State {
+  settings: Settings,
+  studios: Table<Text, Studio> = Table(),
+  outboxes: Table<Seat, Outbox> = Table(),
+}
 
 fn State.visit_tables(edit self, edit visitor: Visitor) {
   @studios.visit(edit visitor)
   @outboxes.visit(edit visitor)
 }
 
-pub fn new() -> SharedState<State> { shared_state.new(State {}, State.visit_tables) }
+pub fn new(settings: Settings) -> SharedState<State> {
+  shared_state.new(State { settings }, State.visit_tables)
+}
 
 pub fn State.join(edit self, edit tx: Tx, seat: Seat) {
   var mail = Mail {}
-  @studios.get_or_insert(seat.studio, Studio()).join(edit mail, seat.name)
+  @studios.get_or_insert(seat.studio, Studio(@settings)).join(edit mail, seat.name)
   @outboxes.put(seat, Outbox {})
+  @deliver(edit tx, seat.studio, mail)
+}
+
+pub fn State.act(edit self, edit tx: Tx, seat: Seat, action: Action) {
+  var mail = Mail {}
+  @studios.at_to_edit(seat.studio).act(edit mail, seat.name, action)
   @deliver(edit tx, seat.studio, mail)
 }
 

@@ -1,17 +1,30 @@
-// A studio is where presenters gather for a contest.
-import ./command { refusal }
+// A studio is where presenters gather, and holds one contest at a time.
+import ./command { Action, refusal }
+import ./contest { Contest }
 import ./mail { Mail }
 
+const min_presenters = 3
 const max_presenters = 6
 
-pub type Studio { names: List<Text> = [] }  // who is connected, in order of arrival
+// What whoever runs the server has chosen.
+pub data Settings { seed: u64? = none }
+
+pub type Studio {
+  settings: Settings,
+  names: List<Text> = [],  // who is connected, in order of arrival
+  contest: Contest? = none,
+}
   claim @names.size <= max_presenters
 
-pub fn Studio.new() -> Studio { Studio {} }
+pub fn Studio.new(settings: Settings) -> Studio { Studio { settings } }
 
 pub fn Studio.is_empty(self) -> Bool { @names.is_empty() }
 
 pub fn Studio.join(edit self, edit mail: Mail, name: Str) {
+  if @contest is not none {
+    fail refusal("That studio is on air. Pick another with 'join NAME STUDIO'.")
+  }
+
   if @names.has(name) {
     fail refusal("Someone in that studio already has that name.")
   }
@@ -26,7 +39,37 @@ pub fn Studio.join(edit self, edit mail: Mail, name: Str) {
 
 pub fn Studio.leave(edit self, edit mail: Mail, name: Str) {
   @names.retain(other => other != name)
-  mail.tell_each(@names, "{name} has left. {@roll_call()}")
+  if edit @contest is some(contest) {
+    contest.leave(edit mail, name)
+  } else {
+    mail.tell_each(@names, "{name} has left. {@roll_call()}")
+  }
 }
 
-fn Studio.roll_call(self) -> Text { "In the studio: {@names.join(", ")}." }
+pub fn Studio.act(edit self, edit mail: Mail, name: Str, action: Action) {
+  edit contest = @contest else return @act_off_air(edit mail, name, action)
+  match action {
+    :start => fail refusal("The contest has already started.")
+    :look => contest.look(edit mail, name)
+    :forecast(forecast) => contest.announce(edit mail, name, forecast)
+  }
+}
+
+fn Studio.act_off_air(edit self, edit mail: Mail, name: Str, action: Action) {
+  if action is :look { return mail.tell(name, @roll_call()) }
+  if action is not :start { fail refusal("There's no contest on. {@next_step()}") }
+  if @names.size < min_presenters { fail refusal(@next_step()) }
+
+  // The seed gives away the hidden storms, so players are never told it.
+  seed = @settings.seed else Random.bytes(8).load_le64(0)
+  mail.tell_each(@names, "{name} starts the contest.")
+  @contest = Contest.start(edit mail, @names, seed)
+}
+
+fn Studio.roll_call(self) -> Text { "In the studio: {@names.join(", ")}.\n{@next_step()}" }
+
+fn Studio.next_step(self) -> Text {
+  missing = min_presenters - @names.size
+  if missing <= 0 { return "Anyone can type 'start' to begin." }
+  "Waiting for {missing.with_noun("more presenter", "more presenters")}."
+}

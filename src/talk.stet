@@ -78,6 +78,11 @@ fn Session.run(edit self, line: Str) -> Text? {
       @player = Player { seat }
       none
     }
+    :act(action) => {
+      player = @player else fail refusal("Take a seat first, with 'join NAME'.")
+      shared_state.change(Shared, (state, tx) => state.act(edit tx, player.seat, action))
+      none
+    }
   }
 }
 
