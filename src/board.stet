@@ -1,5 +1,6 @@
 // Lays forecasts out as text, with a column for each town.
-import ./scoring { Forecast }
+import ./round { Card }
+import ./scoring { Forecast, Rainfall, town_count }
 import ./sky { town_names }
 
 const label_width = 21  // the longest name, and the longest color in brackets
@@ -13,7 +14,20 @@ pub fn towns() -> List<Text> { town_names.map(name => "{name}") }
 
 pub fn percents(forecast: Forecast?) -> List<Text> {
   chances = forecast else return town_names.map(_ => "-")
-  chances.map(chance => "{chance}%")
+  chances.map(percent => "{percent}%")
+}
+
+pub fn weather(rainfall: Rainfall) -> List<Text> {
+  rainfall.map(rained => if rained { "RAIN" } else { "dry" })
+}
+
+// Each town's announced chance and final one, as in 70>85.
+pub fn changes(card: Card) -> List<Text> {
+  List.filled_by(town_count, town => "{chance(card.announced, town)}>{chance(card.final, town)}")
+}
+
+fn chance(forecast: Forecast?, town: Int) -> Text {
+  if forecast is some(chances) { "{chances[town]}" } else { "-" }
 }
 
 pub fn sentence(forecast: Forecast) -> Text {

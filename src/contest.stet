@@ -1,13 +1,14 @@
 // Runs a contest: it takes the presenters' moves to the round, and tells them what happens.
+import random
 import ./board
 import ./chart
 import ./command { refusal }
 import ./mail { Mail }
-import ./round { Round }
-import ./scoring { Forecast }
+import ./round { Outcome, Round }
+import ./scoring { Forecast, round_points }
 import ./sky { Color, Sky }
 
-data Presenter { name: Text, jacket: Color, is_present: Bool = true }
+data Presenter { name: Text, jacket: Color, is_present: Bool = true, points: Int = 0 }
 
 fn Presenter.label(self) -> Text { "{@name} ({@jacket.name})" }
 
@@ -15,6 +16,7 @@ pub type Contest {
   presenters: List<Presenter>,  // in this round's speaking order
   round_number: Int,
   round: Round,
+  outcome: Outcome? = none,  // once this round's weather has moved
 }
 
 pub fn Contest.start(edit mail: Mail, names: [Text], seed: u64) -> Contest {
@@ -37,9 +39,30 @@ pub fn Contest.announce(edit self, edit mail: Mail, name: Str, forecast: Forecas
   @call_speaker(edit mail)
 }
 
+// Locks in a revision, or with none the announced forecast. The others aren't told which.
+pub fn Contest.lock(edit self, edit mail: Mail, name: Str, revision: Forecast?) {
+  place = @place_of(name)
+  if not @round.may_revise(place) { fail refusal("Not now. {@prompt(place)}") }
+  final = (revision else @round.announcements()[place])
+    else fail refusal("You announced nothing to keep. {@prompt(place)}")
+
+  @lock_card(place, revision)
+  @tell_each(edit mail, listener => {
+    if listener == place { "Locked: {board.sentence(final)}." } else { "{name} has locked in." }
+  })
+
+  @finish_round_if_locked(edit mail)
+}
+
 pub fn Contest.look(self, edit mail: Mail, name: Str) {
   place = @place_of(name)
-  mail.tell(name, "{@map_page(place)}\n\n{@announcements()}\n{@prompt(place)}")
+  page = if @outcome is some(outcome) {
+    @results_page(place, outcome)
+  } else {
+    "{@map_page(place)}\n\n{@announcements()}"
+  }
+
+  mail.tell(name, "{page}\n\n{@prompt(place)}")
 }
 
 // The contest goes on without them.
@@ -47,7 +70,11 @@ pub fn Contest.leave(edit self, edit mail: Mail, name: Str) {
   place = @place_of(name)
   @presenters[place].is_present = false
   @tell_all(edit mail, "{name} has left.")
-  if @round.speaker() == place { @call_speaker(edit mail) }
+  if @round.speaker() == place {
+    @call_speaker(edit mail)
+  } else {
+    @finish_round_if_locked(edit mail)
+  }
 }
 
 fn Contest.open_round(edit self, edit mail: Mail) {
@@ -71,11 +98,38 @@ fn Contest.pass_turn(edit self, edit mail: Mail, speaker: Size) {
   @tell_all(edit mail, "Dead air: {@presenters[speaker].name} gives no forecast.")
 }
 
+fn Contest.lock_card(edit self, place: Size, revision: Forecast?) {
+  if not @round.lock(place, revision) { panic("only an open card is locked") }
+}
+
+// Nobody waits for a presenter who has left. What they announced stands.
+fn Contest.finish_round_if_locked(edit self, edit mail: Mail) {
+  for place in 0..@presenters.size {
+    if not @presenters[place].is_present and @round.may_revise(place) { @lock_card(place, none) }
+  }
+
+  // The dice don't come from the map's seed, so knowing that doesn't tell anyone the weather.
+  var dice = random.new(Random.bytes(8).load_le64(0))
+  outcome = @round.move_weather(edit dice) else return
+  for place, card in outcome.cards {
+    @presenters[place].points += round_points(card.announced, card.final, outcome.weather.rainfall)
+  }
+
+  @outcome = outcome
+  @tell_each(edit mail, place => "\n{@results_page(place, outcome)}\n\n{@prompt(place)}")
+}
+
 // What this presenter can do now, or what they're waiting for.
 fn Contest.prompt(self, place: Size) -> Text {
-  speaker = @round.speaker() else return "All of the forecasts are in."
-  if speaker != place { return "{@presenters[speaker].name} is on air." }
-  "YOUR TURN. Type 'forecast A C D E', with each town's chance of rain (0-100)."
+  if @round.speaker() is some(speaker) {
+    if speaker != place { return "{@presenters[speaker].name} is on air." }
+    return "YOUR TURN. Type 'forecast A C D E', with each town's chance of rain (0-100)."
+  }
+
+  if @outcome is not none { return "The round is over." }
+  if not @round.may_revise(place) { return "You've locked in, and others are still thinking." }
+  if @round.announcements()[place] is none { return "IN PRIVATE: Type 'revise A C D E'." }
+  "IN PRIVATE: Type 'revise A C D E' to change your chances, or 'keep'."
 }
 
 fn Contest.map_page(self, place: Size) -> Text {
@@ -90,6 +144,27 @@ fn Contest.announcements(self) -> Text {
   }
 
   text
+}
+
+fn Contest.results_page(self, place: Size, outcome: Outcome) -> Text {
+  view = outcome.weather.sky.seen_by(@presenters[place].jacket)
+  "=== THE STORMS MOVE ===\n{chart.after(view)}\n\n{@scores(outcome)}"
+}
+
+fn Contest.scores(self, outcome: Outcome) -> Text {
+  rainfall = outcome.weather.rainfall
+  var rows: List<Text> = [
+    board.row("Announced>final", board.towns() + ["Points", "Total"]),
+    board.row("The weather", board.weather(rainfall)),
+    board.row("The true odds", board.percents(outcome.true_odds)),
+  ]
+  for place, card in outcome.cards {
+    presenter = @presenters[place]
+    points = [round_points(card.announced, card.final, rainfall), presenter.points]
+    rows.push(board.row(presenter.label(), board.changes(card) + points.map(n => n.with_commas())))
+  }
+
+  rows.join("\n")
 }
 
 fn Contest.place_of(self, name: Str) -> Size {

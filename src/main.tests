@@ -143,3 +143,55 @@ test "the turn passes over presenters who have left" {
       """)
   })
 }
+
+// Takes everyone's turn in this order, and returns what each is sent last.
+fn announce_all(order: [Text], chances: Str = "50 50 50 50") -> List<Text> {
+  var heard = Map<Text, Text>()
+  for name in order { heard[name] = send(name, "forecast {chances}") }
+  order.map(name => "{heard.get(name) else ""}{receive(name)}")
+}
+
+test "everyone gets one revision, after the last announcement" {
+  with_server(() => {
+    _ = start_contest()
+    expect send("ann", "revise 1 2 3 4").starts_with("Sorry: Not now. YOUR TURN.")
+    expect announce_all(cast).all(text => text.ends_with("or 'keep'.\n"))
+
+    expect send("bob", "revise 1 2 3 4") == "Locked: Ashby 1%, Corfe 2%, Dover 3%, Elgin 4%.\n"
+    expect send("bob", each("revise 5 6 7 8", "keep", "forecast 5 6 7 8"))
+      == "Sorry: Not now. You've locked in, and others are still thinking.\n"
+    expect receive("ann") == "bob has locked in.\n"
+    _ = send("ann", "keep")
+    results = send("cat", "keep")
+    expect results.contains("bob (green)               50>1     50>2     50>3     50>4")
+    expect results.contains("50>50    50>50    50>50    50>50  120,000  120,000")
+    expect send("cat", "revise 1 2 3 4").starts_with("Sorry: Not now.")
+  })
+}
+
+test "presenters who revise at once are each locked once, and the weather moves once" {
+  with_server(() => {
+    _ = start_contest()
+    _ = announce_all(cast)
+    replies = simulate(only: [], () => {
+      tasks.map(cast, name => send(name, "revise 1 1 1 1\nrevise 2 2 2 2"))
+    })
+
+    for i, name in cast {
+      heard = replies[i] + receive(name)
+      expect heard.count("THE STORMS MOVE") == 1 and heard.count("Sorry: Not now.") == 1
+      expect heard.count("50>1     50>1     50>1     50>1") == 3
+    }
+  })
+}
+
+test "a presenter who leaves isn't waited for, and their announcement stands" {
+  with_server(() => {
+    _ = start_contest()
+    _ = announce_all(cast, "10 20 30 40")
+    _ = send("ann", "keep")
+    _ = send("cat", "keep")
+    close("bob")
+    expect receive("cat").contains("bob (green)              10>10    20>20    30>30    40>40")
+  })
+}

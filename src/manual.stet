@@ -10,6 +10,8 @@ pub const help = """
   join NAME [STUDIO]    take a seat, in the studio 'main' unless you name one
   start                 begin a contest, once the studio has three to six players
   forecast A C D E      in your turn, announce each town's chance of rain
+  revise A C D E        once all have spoken, lock in new chances in private
+  keep                  or lock in the ones that you announced
   look                  show your map and the forecasts again
   help                  show this list
   quit                  leave

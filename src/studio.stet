@@ -52,6 +52,8 @@ pub fn Studio.act(edit self, edit mail: Mail, name: Str, action: Action) {
     :start => fail refusal("The contest has already started.")
     :look => contest.look(edit mail, name)
     :forecast(forecast) => contest.announce(edit mail, name, forecast)
+    :revise(forecast) => contest.lock(edit mail, name, forecast)
+    :keep => contest.lock(edit mail, name, none)
   }
 }
 

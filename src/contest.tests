@@ -1,0 +1,45 @@
+const cast: List<Text> = ["ann", "bob", "cat"]
+
+// All that this presenter has been sent.
+fn Mail.text_for(self, name: Str) -> Text {
+  @letters.filter(letter => letter.to == name).map(letter => letter.text).join("")
+}
+
+// What bob and cat see, up to the moment when the last of them locks in.
+fn seen_beside(revision: Forecast?) -> Text {
+  var mail = Mail {}
+  var contest = Contest.start(edit mail, cast, 7)
+  for name in cast { contest.announce(edit mail, name, [50, 50, 50, 50]) }
+  contest.lock(edit mail, "ann", revision)
+  contest.look(edit mail, "bob")
+  contest.lock(edit mail, "bob", none)
+  for name in cast { contest.look(edit mail, name) }
+  mail.text_for("bob") + mail.text_for("cat")
+}
+
+test "the others can't tell what a revision says, or that there was one" (revision: Forecast) {
+  expect seen_beside(revision) == seen_beside(none)
+}
+
+test "a presenter is paid for their own forecasts, by the weather that's shown" (
+  announced: [Forecast; 3],
+  final: [Forecast; 3],
+) {
+  var mail = Mail {}
+  var contest = Contest.start(edit mail, cast, 7)
+  for i, name in cast { contest.announce(edit mail, name, announced[i]) }
+  for i, name in reverse cast { contest.lock(edit mail, name, final[i]) }
+
+  lines = mail.text_for("ann").lines()
+  shown = (lines.first_where(line => line.starts_with("The weather")) else "").words().list()
+  for i, name in cast {
+    var points = 0
+    for town in 0..4 {
+      truth = if shown[2 + town] == "RAIN" { 100 } else { 0 }
+      points += 40_000 - (announced[i][town] - truth).pow(2) - 3 * (final[i][town] - truth).pow(2)
+    }
+
+    row = lines.last_where(line => line.starts_with("{name} (")) else ""
+    expect row.words().list()[6..] == [points.with_commas()[..], points.with_commas()[..]]
+  }
+}
