@@ -15,7 +15,7 @@ fn is_name(word: Str) -> Bool {
 pub type Command = join(name: Name, studio: Name) | act(Action) | help | quit
 
 // What a player can do once they have a seat.
-pub type Action = start | look | forecast(Forecast) | revise(Forecast) | keep
+pub type Action = start | look | forecast(Forecast) | revise(Forecast) | keep | next
 
 // Why a command wasn't carried out, in words for the player who sent it.
 pub data Refusal { reason: Text }
@@ -35,6 +35,7 @@ pub fn parse(line: Str) -> Command fails Refusal {
     ["forecast", ..] => :act(:forecast(parse_forecast(words[1..])))
     ["revise", ..] => :act(:revise(parse_forecast(words[1..])))
     ["keep"] => :act(:keep)
+    ["next"] => :act(:next)
     ["help"] => :help
     ["quit"] => :quit
     else => fail refusal("That isn't a command. Type 'help' for the list.")

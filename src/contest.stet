@@ -7,12 +7,21 @@ import ./mail { Mail }
 import ./round { Outcome, Round }
 import ./scoring { Forecast, round_points }
 import ./sky { Color, Sky }
+import ./standings { Standing }
 
-data Presenter { name: Text, jacket: Color, is_present: Bool = true, points: Int = 0 }
+data Presenter {
+  name: Text,
+  jacket: Color,
+  is_present: Bool = true,
+  is_ready: Bool = false,
+  points: Int = 0,
+}
 
 fn Presenter.label(self) -> Text { "{@name} ({@jacket.name})" }
 
+// There are as many rounds as presenters, so that each has every place in the speaking order once.
 pub type Contest {
+  seed: u64,
   presenters: List<Presenter>,  // in this round's speaking order
   round_number: Int,
   round: Round,
@@ -23,7 +32,8 @@ pub fn Contest.start(edit mail: Mail, names: [Text], seed: u64) -> Contest {
   require 1 <= names.size <= Color.all.size
 
   presenters = List.filled_by(names.size, i => Presenter { name: names[i], jacket: Color.all[i] })
-  var contest = Contest { presenters, round_number: 1, round: new_round(seed, 1, names.size) }
+  round = new_round(seed, 1, names.size)
+  var contest = Contest { seed, presenters, round_number: 1, round }
   contest.open_round(edit mail)
   contest
 }
@@ -31,6 +41,8 @@ pub fn Contest.start(edit mail: Mail, names: [Text], seed: u64) -> Contest {
 fn new_round(seed: u64, number: Int, presenter_count: Size) -> Round {
   Round(Sky(seed, number, Color.all[..presenter_count]), presenter_count)
 }
+
+pub fn Contest.is_over(self) -> Bool { @outcome is not none and @round_number == @presenters.size }
 
 pub fn Contest.announce(edit self, edit mail: Mail, name: Str, forecast: Forecast) {
   place = @place_of(name)
@@ -54,6 +66,15 @@ pub fn Contest.lock(edit self, edit mail: Mail, name: Str, revision: Forecast?) 
   @finish_round_if_locked(edit mail)
 }
 
+// This presenter has finished reading the results.
+pub fn Contest.get_ready(edit self, edit mail: Mail, name: Str) {
+  place = @place_of(name)
+  if @outcome is none or @presenters[place].is_ready { fail refusal("Not now. {@prompt(place)}") }
+  @presenters[place].is_ready = true
+  @tell_all(edit mail, "{name} is ready.")
+  @next_round_if_ready(edit mail)
+}
+
 pub fn Contest.look(self, edit mail: Mail, name: Str) {
   place = @place_of(name)
   page = if @outcome is some(outcome) {
@@ -72,8 +93,10 @@ pub fn Contest.leave(edit self, edit mail: Mail, name: Str) {
   @tell_all(edit mail, "{name} has left.")
   if @round.speaker() == place {
     @call_speaker(edit mail)
-  } else {
+  } else if @outcome is none {
     @finish_round_if_locked(edit mail)
+  } else {
+    @next_round_if_ready(edit mail)
   }
 }
 
@@ -116,7 +139,25 @@ fn Contest.finish_round_if_locked(edit self, edit mail: Mail) {
   }
 
   @outcome = outcome
-  @tell_each(edit mail, place => "\n{@results_page(place, outcome)}\n\n{@prompt(place)}")
+  @tell_each(edit mail, place => "\n{@results_page(place, outcome)}\n")
+  if @is_over() {
+    totals =
+      @presenters.map(presenter => Standing { name: presenter.name, points: presenter.points })
+    @tell_all(edit mail, standings.final_page(totals))
+  } else {
+    @tell_each(edit mail, place => @prompt(place))
+  }
+}
+
+fn Contest.next_round_if_ready(edit self, edit mail: Mail) {
+  if @presenters.any(presenter => presenter.is_present and not presenter.is_ready) { return }
+  for edit presenter in @presenters { presenter.is_ready = false }
+  opener = @presenters.remove(0)
+  @presenters.push(opener)
+  @round_number += 1
+  @round = new_round(@seed, @round_number, @presenters.size)
+  @outcome = none
+  @open_round(edit mail)
 }
 
 // What this presenter can do now, or what they're waiting for.
@@ -126,7 +167,11 @@ fn Contest.prompt(self, place: Size) -> Text {
     return "YOUR TURN. Type 'forecast A C D E', with each town's chance of rain (0-100)."
   }
 
-  if @outcome is not none { return "The round is over." }
+  if @presenters[place].is_ready { return "You're ready, and others are still reading." }
+  if @outcome is not none {
+    return "Type 'next' when you're ready for round {@round_number + 1}."
+  }
+
   if not @round.may_revise(place) { return "You've locked in, and others are still thinking." }
   if @round.announcements()[place] is none { return "IN PRIVATE: Type 'revise A C D E'." }
   "IN PRIVATE: Type 'revise A C D E' to change your chances, or 'keep'."

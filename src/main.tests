@@ -195,3 +195,41 @@ test "a presenter who leaves isn't waited for, and their announcement stands" {
     expect receive("cat").contains("bob (green)              10>10    20>20    30>30    40>40")
   })
 }
+
+// Plays a round in which everyone says 50%, and returns what the last in the order is sent.
+fn play_round(order: [Text]) -> Text {
+  expect announce_all(order).all(text => not text.contains("Sorry"))
+  order.map(name => send(name, "keep")).last() else ""
+}
+
+test "everyone opens one round, and then the studio is free for another contest" {
+  with_server(() => {
+    _ = start_contest()
+    expect send("ann", "next").starts_with("Sorry: Not now.")
+    expect play_round(cast).ends_with("Type 'next' when you're ready for round 2.\n")
+    expect send("ann", "next").ends_with("ann is ready.\n")
+    expect send("ann", "next") == "Sorry: Not now. You're ready, and others are still reading.\n"
+    _ = send("bob", "next")
+    expect send("cat", "next").contains("Speaking order: bob (green), cat (blue), ann (red).")
+
+    _ = play_round(["bob", "cat", "ann"])
+    for name in cast { _ = send(name, "next") }
+    ending = play_round(["cat", "ann", "bob"])
+    expect ending.contains("1. ann                 360,000")
+    expect ending.ends_with("In the studio: ann, bob, cat.\nAnyone can type 'start' to begin.\n")
+
+    expect join("dan").contains("dan walks in.")
+    expect send("dan", "start").contains("=== ROUND 1 OF 4 ===")
+  })
+}
+
+test "the next round doesn't wait for a presenter who leaves" {
+  with_server(() => {
+    _ = start_contest()
+    _ = play_round(cast)
+    _ = send("ann", "next")
+    _ = send("cat", "next")
+    close("bob")
+    expect receive("cat").contains("Dead air: bob gives no forecast.\nYOUR TURN.")
+  })
+}

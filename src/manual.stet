@@ -12,6 +12,7 @@ pub const help = """
   forecast A C D E      in your turn, announce each town's chance of rain
   revise A C D E        once all have spoken, lock in new chances in private
   keep                  or lock in the ones that you announced
+  next                  go on, once you've read a round's results
   look                  show your map and the forecasts again
   help                  show this list
   quit                  leave

@@ -41,6 +41,7 @@ pub fn Studio.leave(edit self, edit mail: Mail, name: Str) {
   @names.retain(other => other != name)
   if edit @contest is some(contest) {
     contest.leave(edit mail, name)
+    @clear_finished_contest(edit mail)
   } else {
     mail.tell_each(@names, "{name} has left. {@roll_call()}")
   }
@@ -54,7 +55,10 @@ pub fn Studio.act(edit self, edit mail: Mail, name: Str, action: Action) {
     :forecast(forecast) => contest.announce(edit mail, name, forecast)
     :revise(forecast) => contest.lock(edit mail, name, forecast)
     :keep => contest.lock(edit mail, name, none)
+    :next => contest.get_ready(edit mail, name)
   }
+
+  @clear_finished_contest(edit mail)
 }
 
 fn Studio.act_off_air(edit self, edit mail: Mail, name: Str, action: Action) {
@@ -66,6 +70,13 @@ fn Studio.act_off_air(edit self, edit mail: Mail, name: Str, action: Action) {
   seed = @settings.seed else Random.bytes(8).load_le64(0)
   mail.tell_each(@names, "{name} starts the contest.")
   @contest = Contest.start(edit mail, @names, seed)
+}
+
+fn Studio.clear_finished_contest(edit self, edit mail: Mail) {
+  if @contest is some(contest) and contest.is_over() {
+    @contest = none
+    mail.tell_each(@names, "\n{@roll_call()}")
+  }
 }
 
 fn Studio.roll_call(self) -> Text { "In the studio: {@names.join(", ")}.\n{@next_step()}" }
