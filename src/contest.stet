@@ -5,7 +5,7 @@ import ./chart
 import ./command { refusal }
 import ./mail { Mail }
 import ./round { Outcome, Round }
-import ./scoring { Forecast, round_points }
+import ./scoring { Forecast }
 import ./sky { Color, Sky }
 import ./standings { Standing }
 
@@ -14,7 +14,7 @@ data Presenter {
   jacket: Color,
   is_present: Bool = true,
   is_ready: Bool = false,
-  points: Int = 0,
+  total: Standing,  // over the rounds so far
 }
 
 fn Presenter.label(self) -> Text { "{@name} ({@jacket.name})" }
@@ -31,7 +31,10 @@ pub type Contest {
 pub fn Contest.start(edit mail: Mail, names: [Text], seed: u64) -> Contest {
   require 1 <= names.size <= Color.all.size
 
-  presenters = List.filled_by(names.size, i => Presenter { name: names[i], jacket: Color.all[i] })
+  presenters = List.filled_by(names.size, i => {
+    Presenter { name: names[i], jacket: Color.all[i], total: Standing { name: names[i] } }
+  })
+
   round = new_round(seed, 1, names.size)
   var contest = Contest { seed, presenters, round_number: 1, round }
   contest.open_round(edit mail)
@@ -134,16 +137,12 @@ fn Contest.finish_round_if_locked(edit self, edit mail: Mail) {
   // The dice don't come from the map's seed, so knowing that doesn't tell anyone the weather.
   var dice = random.new(Random.bytes(8).load_le64(0))
   outcome = @round.move_weather(edit dice) else return
-  for place, card in outcome.cards {
-    @presenters[place].points += round_points(card.announced, card.final, outcome.weather.rainfall)
-  }
+  for place, standing in @round_standings(outcome) { @presenters[place].total.add(standing) }
 
   @outcome = outcome
   @tell_each(edit mail, place => "\n{@results_page(place, outcome)}\n")
   if @is_over() {
-    totals =
-      @presenters.map(presenter => Standing { name: presenter.name, points: presenter.points })
-    @tell_all(edit mail, standings.final_page(totals))
+    @tell_all(edit mail, standings.final_page(@presenters.map(presenter => presenter.total)))
   } else {
     @tell_each(edit mail, place => @prompt(place))
   }
@@ -197,19 +196,25 @@ fn Contest.results_page(self, place: Size, outcome: Outcome) -> Text {
 }
 
 fn Contest.scores(self, outcome: Outcome) -> Text {
-  rainfall = outcome.weather.rainfall
+  earned = @round_standings(outcome)
   var rows: List<Text> = [
     board.row("Announced>final", board.towns() + ["Points", "Total"]),
-    board.row("The weather", board.weather(rainfall)),
+    board.row("The weather", board.weather(outcome.weather.rainfall)),
     board.row("The true odds", board.percents(outcome.true_odds)),
   ]
   for place, card in outcome.cards {
     presenter = @presenters[place]
-    points = [round_points(card.announced, card.final, rainfall), presenter.points]
+    points = [earned[place].points, presenter.total.points]
     rows.push(board.row(presenter.label(), board.changes(card) + points.map(n => n.with_commas())))
   }
 
-  rows.join("\n")
+  "{rows.join("\n")}\n\n{standings.round_verdicts(earned)}"
+}
+
+fn Contest.round_standings(self, outcome: Outcome) -> List<Standing> {
+  List.filled_by(@presenters.size, place => {
+    standings.of_round(@presenters[place].name, place, outcome)
+  })
 }
 
 fn Contest.place_of(self, name: Str) -> Size {

@@ -233,3 +233,17 @@ test "the next round doesn't wait for a presenter who leaves" {
     expect receive("cat").contains("Dead air: bob gives no forecast.\nYOUR TURN.")
   })
 }
+
+// The true odds for this map are 81, 84, 53 and 0.
+test "the results show who was overconfident, and who learned the most" {
+  with_server(() => {
+    _ = start_contest()
+    _ = announce_all(cast)
+    _ = send("ann", "revise 70 50 50 50")
+    _ = send("bob", "revise 80 80 50 10")
+    expect send("cat", "revise 10 50 100 50").contains("""
+      Overconfident: cat said 10% for Ashby, where the true odds were 81%.
+      Learned the most: bob, who revised 100 percentage points toward the true odds.
+      """)
+  })
+}

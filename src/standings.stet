@@ -1,7 +1,41 @@
-// Sums up how the presenters have done.
+// Sums up how the presenters have done, in a round or in a whole contest.
 import ./board
+import ./review { Call }
+import ./round { Outcome }
+import ./scoring { round_points }
+import ./sky { town_names }
 
-pub data Standing { name: Text, points: Int = 0 }
+pub data Standing { name: Text, points: Int = 0, learning: Int = 0, overconfident: List<Call> = [] }
+
+// What the presenter at this place in the speaking order made of one round.
+pub fn of_round(name: Str, place: Size, outcome: Outcome) -> Standing {
+  card = outcome.cards[place]
+  Standing {
+    name,
+    points: round_points(card.announced, card.final, outcome.weather.rainfall),
+    learning: review.learning(card, outcome.true_odds),
+    overconfident: review.overconfident_calls(card, outcome.true_odds),
+  }
+}
+
+pub fn Standing.add(edit self, round: Standing) {
+  @points += round.points
+  @learning += round.learning
+  @overconfident.extend(round.overconfident)
+}
+
+pub fn round_verdicts(standings: [Standing]) -> Text {
+  var lines = List<Text>()
+  for standing in standings {
+    worst = standing.overconfident.first() else continue
+    said = "{standing.name} said {worst.chance}% for {town_names[worst.town]}"
+    lines.push("Overconfident: {said}, where the true odds were {worst.true_odds}%.")
+  }
+
+  if lines.is_empty() { lines.push("Overconfident: nobody.") }
+  lines.push(learner_line(standings))
+  lines.join("\n")
+}
 
 // Presenters with equal points share a rank.
 pub fn final_page(standings: [Standing]) -> Text {
@@ -11,13 +45,26 @@ pub fn final_page(standings: [Standing]) -> Text {
     text.add("\n{board.row("{rank}. {standing.name}", [standing.points.with_commas()])}")
   }
 
-  "{text}\n\n{winner_line(standings)}"
+  "{text}\n\n{winner_line(standings)}\n{boldest_line(standings)}\n{learner_line(standings)}"
 }
 
 fn winner_line(standings: [Standing]) -> Text {
   winners = leaders(standings, standing => standing.points)
   if winners.is_empty() { return "Nobody gave a forecast that scored." }
   "Forecaster of the year: {names(winners)}!"
+}
+
+fn boldest_line(standings: [Standing]) -> Text {
+  boldest = leaders(standings, standing => standing.overconfident.size)
+  first = boldest.first() else return "Most overconfident: nobody."
+  "Most overconfident: {names(boldest)}, {first.overconfident.size.with_noun("time", "times")}."
+}
+
+fn learner_line(standings: [Standing]) -> Text {
+  learners = leaders(standings, standing => standing.learning)
+  first = learners.first() else return "Learned the most: nobody revised toward the true odds."
+  gain = first.learning.with_noun("percentage point", "percentage points")
+  "Learned the most: {names(learners)}, who revised {gain} toward the true odds."
 }
 
 // All who tie for the most of something, or nobody if nobody has any.

@@ -15,3 +15,19 @@ test "the standings go by points, and a tie is shared" {
 }
 
 expect winner_line([Standing { name: "ann" }]) == "Nobody gave a forecast that scored."
+
+test "a contest's verdicts add up its rounds" {
+  call = Call { town: 0, chance: 90, true_odds: 10 }
+  var ann = Standing { name: "ann", learning: 30, overconfident: [call] }
+  ann.add(Standing { name: "ann", learning: -25, overconfident: [call] })
+  bob = Standing { name: "bob", learning: 6, overconfident: [call] }
+  expect final_page([ann, bob]).ends_with("""
+    Most overconfident: ann, 2 times.
+    Learned the most: bob, who revised 6 percentage points toward the true odds.
+    """)
+}
+
+test "nobody is named for a revision that made things worse" {
+  expect round_verdicts([Standing { name: "ann", learning: -3 }])
+    == "Overconfident: nobody.\nLearned the most: nobody revised toward the true odds."
+}

@@ -1,0 +1,39 @@
+// Judges a presenter's forecasts by the true odds, and not by the weather, so that luck has no part
+// in it. None of this earns points, or it could pay to give a chance that you don't believe.
+import ./round { Card }
+import ./scoring { Forecast, Percent, town_count }
+
+pub const confident_chance = 75
+pub const overconfidence_margin = 20
+
+// How much surer of rain, or of a dry day, a confident chance was than the true odds.
+fn excess_confidence(chance: Percent, true_odds: Percent) -> Int {
+  if chance >= confident_chance { return chance - true_odds }
+  if 100 - chance >= confident_chance { return true_odds - chance }
+  0
+}
+
+pub data Call { town: Int, chance: Percent, true_odds: Percent }
+
+// The final chances that were overconfident, with the worst first.
+pub fn overconfident_calls(card: Card, true_odds: Forecast) -> List<Call> {
+  final = card.final else return []
+  List
+    .filled_by(town_count, town => Call { town, chance: final[town], true_odds: true_odds[town] })
+    .filter(call => excess_confidence(call.chance, call.true_odds) >= overconfidence_margin)
+    .sorted_by(call => -excess_confidence(call.chance, call.true_odds))
+}
+
+// How many percentage points nearer to the true odds the revision came, over all of the towns. It's
+// negative if the revision was worse.
+pub fn learning(card: Card, true_odds: Forecast) -> Int {
+  announced = card.announced else return 0
+  final = card.final else return 0
+  total_error(announced, true_odds) - total_error(final, true_odds)
+}
+
+fn total_error(forecast: Forecast, true_odds: Forecast) -> Int {
+  var total = 0
+  for town, chance in forecast { total += (chance - true_odds[town]).abs() }
+  total
+}
