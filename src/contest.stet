@@ -22,13 +22,15 @@ fn Presenter.label(self) -> Text { "{@name} ({@jacket.name})" }
 // There are as many rounds as presenters, so that each has every place in the speaking order once.
 pub type Contest {
   seed: u64,
+  time_limit: Duration,  // for each turn, for the revisions, and for reading the results
+  deadline: MonotonicTime = MonotonicTime.distant_future(),
   presenters: List<Presenter>,  // in this round's speaking order
   round_number: Int,
   round: Round,
   outcome: Outcome? = none,  // once this round's weather has moved
 }
 
-pub fn Contest.start(edit mail: Mail, names: [Text], seed: u64) -> Contest {
+pub fn Contest.start(edit mail: Mail, names: [Text], seed: u64, time_limit: Duration) -> Contest {
   require 1 <= names.size <= Color.all.size
 
   presenters = List.filled_by(names.size, i => {
@@ -36,7 +38,7 @@ pub fn Contest.start(edit mail: Mail, names: [Text], seed: u64) -> Contest {
   })
 
   round = new_round(seed, 1, names.size)
-  var contest = Contest { seed, presenters, round_number: 1, round }
+  var contest = Contest { seed, time_limit, presenters, round_number: 1, round }
   contest.open_round(edit mail)
   contest
 }
@@ -103,6 +105,25 @@ pub fn Contest.leave(edit self, edit mail: Mail, name: Str) {
   }
 }
 
+pub fn Contest.is_overdue(self) -> Bool { Clock.monotonic() >= @deadline }
+
+// If the time is up, goes on without whoever is being waited for.
+pub fn Contest.enforce_deadline(edit self, edit mail: Mail) {
+  if not @is_overdue() { return }
+  @tell_all(edit mail, "Time's up.")
+  if @round.speaker() is some(speaker) {
+    @pass_turn(edit mail, speaker)
+    @call_speaker(edit mail)
+  } else if @outcome is none {
+    for place in 0..@presenters.size { @let_announcement_stand(place) }
+    @finish_round_if_locked(edit mail)
+  } else {
+    @next_round(edit mail)
+  }
+}
+
+fn Contest.restart_clock(edit self) { @deadline = Clock.monotonic() + @time_limit }
+
 fn Contest.open_round(edit self, edit mail: Mail) {
   order = @presenters.map(presenter => presenter.label()).join(", ")
   @tell_each(edit mail, place => "\n{@map_page(place)}\nSpeaking order: {order}.\n")
@@ -115,6 +136,7 @@ fn Contest.call_speaker(edit self, edit mail: Mail) {
     @pass_turn(edit mail, place)
   }
 
+  @restart_clock()
   if @round.speaker() is none { @tell_all(edit mail, "\n{@announcements()}\n") }
   @tell_each(edit mail, place => @prompt(place))
 }
@@ -128,10 +150,14 @@ fn Contest.lock_card(edit self, place: Size, revision: Forecast?) {
   if not @round.lock(place, revision) { panic("only an open card is locked") }
 }
 
-// Nobody waits for a presenter who has left. What they announced stands.
+fn Contest.let_announcement_stand(edit self, place: Size) {
+  if @round.may_revise(place) { @lock_card(place, none) }
+}
+
+// Nobody waits for a presenter who has left.
 fn Contest.finish_round_if_locked(edit self, edit mail: Mail) {
   for place in 0..@presenters.size {
-    if not @presenters[place].is_present and @round.may_revise(place) { @lock_card(place, none) }
+    if not @presenters[place].is_present { @let_announcement_stand(place) }
   }
 
   // The dice don't come from the map's seed, so knowing that doesn't tell anyone the weather.
@@ -140,6 +166,7 @@ fn Contest.finish_round_if_locked(edit self, edit mail: Mail) {
   for place, standing in @round_standings(outcome) { @presenters[place].total.add(standing) }
 
   @outcome = outcome
+  @restart_clock()
   @tell_each(edit mail, place => "\n{@results_page(place, outcome)}\n")
   if @is_over() {
     @tell_all(edit mail, standings.final_page(@presenters.map(presenter => presenter.total)))
@@ -149,7 +176,12 @@ fn Contest.finish_round_if_locked(edit self, edit mail: Mail) {
 }
 
 fn Contest.next_round_if_ready(edit self, edit mail: Mail) {
-  if @presenters.any(presenter => presenter.is_present and not presenter.is_ready) { return }
+  if @presenters.all(presenter => presenter.is_ready or not presenter.is_present) {
+    @next_round(edit mail)
+  }
+}
+
+fn Contest.next_round(edit self, edit mail: Mail) {
   for edit presenter in @presenters { presenter.is_ready = false }
   opener = @presenters.remove(0)
   @presenters.push(opener)
@@ -163,17 +195,24 @@ fn Contest.next_round_if_ready(edit self, edit mail: Mail) {
 fn Contest.prompt(self, place: Size) -> Text {
   if @round.speaker() is some(speaker) {
     if speaker != place { return "{@presenters[speaker].name} is on air." }
-    return "YOUR TURN. Type 'forecast A C D E', with each town's chance of rain (0-100)."
+    return "YOUR TURN. Type 'forecast A C D E', each town's % chance of rain. {@time_left()}"
   }
 
   if @presenters[place].is_ready { return "You're ready, and others are still reading." }
   if @outcome is not none {
-    return "Type 'next' when you're ready for round {@round_number + 1}."
+    return "Type 'next' when you're ready for round {@round_number + 1}. {@time_left()}"
   }
 
   if not @round.may_revise(place) { return "You've locked in, and others are still thinking." }
-  if @round.announcements()[place] is none { return "IN PRIVATE: Type 'revise A C D E'." }
-  "IN PRIVATE: Type 'revise A C D E' to change your chances, or 'keep'."
+  if @round.announcements()[place] is none {
+    return "IN PRIVATE: Type 'revise A C D E'. {@time_left()}"
+  }
+
+  "IN PRIVATE: Type 'revise A C D E' to change your chances, or 'keep'. {@time_left()}"
+}
+
+fn Contest.time_left(self) -> Text {
+  "[{max((@deadline - Clock.monotonic()).ms().ceil_div(1000), 0)}s]"
 }
 
 fn Contest.map_page(self, place: Size) -> Text {

@@ -8,7 +8,7 @@ fn Mail.text_for(self, name: Str) -> Text {
 // What bob and cat see, up to the moment when the last of them locks in.
 fn seen_beside(revision: Forecast?) -> Text {
   var mail = Mail {}
-  var contest = Contest.start(edit mail, cast, 7)
+  var contest = Contest.start(edit mail, cast, 7, 1m)
   for name in cast { contest.announce(edit mail, name, [50, 50, 50, 50]) }
   contest.lock(edit mail, "ann", revision)
   contest.look(edit mail, "bob")
@@ -26,7 +26,7 @@ test "a presenter is paid for their own forecasts, by the weather that's shown" 
   final: [Forecast; 3],
 ) {
   var mail = Mail {}
-  var contest = Contest.start(edit mail, cast, 7)
+  var contest = Contest.start(edit mail, cast, 7, 1m)
   for i, name in cast { contest.announce(edit mail, name, announced[i]) }
   for i, name in reverse cast { contest.lock(edit mail, name, final[i]) }
 

@@ -1,4 +1,4 @@
-// forecaster --listen HOST:PORT [--seed N]
+// forecaster --listen HOST:PORT [--seed N] [--time-limit 3m]
 //
 // Serves The Vanishing Forecaster to plain line-by-line clients.
 
@@ -10,16 +10,19 @@ import ./state { Shared }
 import ./studio { Settings }
 import ./talk
 
+type TimeLimit = Duration where it >= 1s, "has to be at least a second"
+
 // Serves The Vanishing Forecaster, a forecasting contest for three to six players.
 data Options is cli.Cli {
-  listen: net.Address,  // where players connect
-  seed: u64?,           // give every contest the same maps, in place of new and secret ones
+  listen: net.Address,         // where players connect
+  seed: u64?,                  // give every contest the same maps, in place of new and secret ones
+  time_limit: TimeLimit = 3m,  // how long players have for each step
 }
 
 // The exit code is 2 for a bad option, and 1 for any other failure.
 fn main() {
-  Options { listen: address, seed } = cli.read<Options>("forecaster")
-  with Shared = state.new(Settings { seed }) {
+  Options { listen: address, seed, time_limit } = cli.read<Options>("forecaster")
+  with Shared = state.new(Settings { seed, time_limit }) {
     has_listened = listener.serve(
       address.host,
       address.port,
@@ -27,6 +30,7 @@ fn main() {
       port => Console.line("listening on {address.line_with_port(port)}"),
       connection => talk.handle_connection(edit connection),
       talk.send_goodbye,
+      background: state.enforce_deadlines,
     )
     if not has_listened { tasks.quit(1) }
   }

@@ -155,7 +155,7 @@ test "everyone gets one revision, after the last announcement" {
   with_server(() => {
     _ = start_contest()
     expect send("ann", "revise 1 2 3 4").starts_with("Sorry: Not now. YOUR TURN.")
-    expect announce_all(cast).all(text => text.ends_with("or 'keep'.\n"))
+    expect announce_all(cast).all(text => text.ends_with("or 'keep'. [180s]\n"))
 
     expect send("bob", "revise 1 2 3 4") == "Locked: Ashby 1%, Corfe 2%, Dover 3%, Elgin 4%.\n"
     expect send("bob", each("revise 5 6 7 8", "keep", "forecast 5 6 7 8"))
@@ -206,7 +206,7 @@ test "everyone opens one round, and then the studio is free for another contest"
   with_server(() => {
     _ = start_contest()
     expect send("ann", "next").starts_with("Sorry: Not now.")
-    expect play_round(cast).ends_with("Type 'next' when you're ready for round 2.\n")
+    expect play_round(cast).ends_with("Type 'next' when you're ready for round 2. [180s]\n")
     expect send("ann", "next").ends_with("ann is ready.\n")
     expect send("ann", "next") == "Sorry: Not now. You're ready, and others are still reading.\n"
     _ = send("bob", "next")
@@ -245,5 +245,30 @@ test "the results show who was overconfident, and who learned the most" {
       Overconfident: cat said 10% for Ashby, where the true odds were 81%.
       Learned the most: bob, who revised 100 percentage points toward the true odds.
       """)
+  })
+}
+
+test "each step ends at its own deadline, and no sooner" {
+  with_server(() => {
+    _ = start_contest()
+    wait(170s)
+    expect send("ann", "forecast 10 20 30 40").starts_with("ann (red) says")
+    wait(178s)
+    expect receive("ann") == ""
+    wait(3s)
+    expect receive("ann") == "Time's up.\nDead air: bob gives no forecast.\ncat is on air.\n"
+    expect send("bob", "forecast 1 2 3 4").ends_with("Sorry: Not now. cat is on air.\n")
+
+    _ = send("cat", "forecast 50 50 50 50")
+    expect send("bob", "keep").contains("Sorry: You announced nothing to keep.")
+    _ = send("cat", "revise 1 2 3 4")
+    wait(181s)
+    results = receive("ann")
+    expect results.contains("ann (red)                10>10    20>20    30>30    40>40")
+    expect results.contains("bob (green)                ->-      ->-      ->-      ->-        0")
+    expect results.contains("cat (blue)                50>1     50>2     50>3     50>4")
+
+    wait(181s)
+    expect receive("ann").starts_with("Time's up.\n\n=== ROUND 2 OF 3 ===")
   })
 }

@@ -7,6 +7,7 @@ import ./mail { Mail }
 import ./studio { Settings, Studio }
 
 const max_outbox_size = 64 << 10  // A player who falls further behind than this is disconnected.
+const deadline_check_interval = 1s
 const output_added = tasks.Notify.new()
 
 pub shared port Shared = SharedState<State>
@@ -56,6 +57,31 @@ pub fn State.leave(edit self, edit tx: Tx, seat: Seat) {
   if studio.is_empty() { @studios.remove(seat.studio) }
   @outboxes.remove(seat)
   @deliver(edit tx, seat.studio, mail)
+}
+
+// Runs until it's canceled. Each studio's work is isolated, so a bug in one can't end the server.
+pub fn enforce_deadlines() {
+  while tasks.sleep(deadline_check_interval) is :woke {
+    overdue = shared_state.read(Shared, state => {
+      state.studios.keys_where((_, studio) => studio.is_overdue())
+    })
+
+    for name in overdue {
+      tasks.isolated(() => {
+        shared_state.change(Shared, (state, tx) => state.enforce_deadline(edit tx, name))
+      }) catch why {
+        Log.line("a studio couldn't go on after its deadline: {why}")
+      }
+    }
+  }
+}
+
+// The studio may have moved on, or emptied, since it was found to be overdue.
+fn State.enforce_deadline(edit self, edit tx: Tx, name: Str) {
+  var mail = Mail {}
+  edit studio = @studios.get_to_edit(name) else return
+  studio.enforce_deadline(edit mail)
+  @deliver(edit tx, name, mail)
 }
 
 pub fn State.has_output(self, seat: Seat) -> Bool { not @outboxes.at(seat).text.is_empty() }

@@ -1,5 +1,5 @@
 test "nothing is kept once a studio's last player has left" {
-  var state = State { settings: Settings {} }, tx = Tx.for_test()
+  var state = State { settings: Settings { seed: none, time_limit: 1m } }, tx = Tx.for_test()
   seats = ["ann", "bob"].map(name => Seat { studio: "main", name })
   for seat in seats { state.join(edit tx, seat) }
   for seat in seats { state.leave(edit tx, seat) }

@@ -7,7 +7,7 @@ const min_presenters = 3
 const max_presenters = 6
 
 // What whoever runs the server has chosen.
-pub data Settings { seed: u64? = none }
+pub data Settings { seed: u64?, time_limit: Duration }
 
 pub type Studio {
   settings: Settings,
@@ -61,6 +61,14 @@ pub fn Studio.act(edit self, edit mail: Mail, name: Str, action: Action) {
   @clear_finished_contest(edit mail)
 }
 
+pub fn Studio.is_overdue(self) -> Bool { @contest is some(contest) and contest.is_overdue() }
+
+pub fn Studio.enforce_deadline(edit self, edit mail: Mail) {
+  edit contest = @contest else return
+  contest.enforce_deadline(edit mail)
+  @clear_finished_contest(edit mail)
+}
+
 fn Studio.act_off_air(edit self, edit mail: Mail, name: Str, action: Action) {
   if action is :look { return mail.tell(name, @roll_call()) }
   if action is not :start { fail refusal("There's no contest on. {@next_step()}") }
@@ -69,7 +77,7 @@ fn Studio.act_off_air(edit self, edit mail: Mail, name: Str, action: Action) {
   // The seed gives away the hidden storms, so players are never told it.
   seed = @settings.seed else Random.bytes(8).load_le64(0)
   mail.tell_each(@names, "{name} starts the contest.")
-  @contest = Contest.start(edit mail, @names, seed)
+  @contest = Contest.start(edit mail, @names, seed, @settings.time_limit)
 }
 
 fn Studio.clear_finished_contest(edit self, edit mail: Mail) {
