@@ -12,7 +12,7 @@ fn is_name(word: Str) -> Bool {
   1 <= word.size <= max_name_size and word.bytes.all(byte => byte.is_letter() or byte.is_digit())
 }
 
-pub type Command = join(name: Name, studio: Name) | act(Action) | help | quit
+pub type Command = join(name: Name, studio: Name) | act(Action) | rules | help | quit
 
 // What a player can do once they have a seat.
 pub type Action = start | look | forecast(Forecast) | revise(Forecast) | keep | next
@@ -36,6 +36,7 @@ pub fn parse(line: Str) -> Command fails Refusal {
     ["revise", ..] => :act(:revise(parse_forecast(words[1..])))
     ["keep"] => :act(:keep)
     ["next"] => :act(:next)
+    ["rules"] => :rules
     ["help"] => :help
     ["quit"] => :quit
     else => fail refusal("That isn't a command. Type 'help' for the list.")

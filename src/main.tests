@@ -61,6 +61,12 @@ test "a typo, a blank line or a long line doesn't cost a player their seat" {
   })
 }
 
+test "the rules can be read without a seat" {
+  with_server(() => {
+    expect send("visitor", "rules").contains("THE MAP has four towns")
+  })
+}
+
 test "a quiet visitor is dropped, and a quiet player isn't" {
   with_server(() => {
     _ = receive("visitor")

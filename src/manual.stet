@@ -3,7 +3,7 @@
 pub const welcome = """
   THE VANISHING FORECASTER
   Your jacket hides one color of the weather map. Honest odds earn the most.
-  Type 'join NAME' to play, or 'help'.
+  Type 'join NAME' to play, 'rules' to learn how, or 'help' for the commands.
   """
 
 pub const help = """
@@ -14,6 +14,31 @@ pub const help = """
   keep                  or lock in the ones that you announced
   next                  go on, once you've read a round's results
   look                  show your map and the forecasts again
+  rules                 explain the map and the scoring
   help                  show this list
   quit                  leave
+  """
+
+pub const rules = """
+  THE MAP has four towns, [A] [C] [D] [E], and eight storms in the colors of the
+  presenters' jackets. You can't see the storms in yours, but your colleagues can.
+  R7 is a red storm with a 7 in 10 chance of lasting. If it lasts, the wind
+  carries it 3 squares, and it lands there or on any of the 8 squares around.
+  It rains where it lands, and on the 8 squares around that.
+
+  So count 3 squares downwind from a storm. If it lasts, its chance of wetting
+  a town near that square is:      11  22  33  22  11
+                                   22  44  67  44  22
+                                   33  67 100  67  33
+                                   22  44  67  44  22
+                                   11  22  33  22  11
+
+  A ROUND: In turn, everyone announces a chance of rain for each town. A high
+  number that your map can't explain may be a storm in your color. Then everyone
+  gets one private revision, the forecasts lock, and the storms move.
+  Each presenter goes first in one round.
+
+  POINTS: A chance earns 10,000 less the square of its miss, so 70% earns 9,100
+  if it rains and 5,100 if it doesn't. Your announcement counts once, and your
+  final chance three times. On average, saying what you believe earns the most.
   """

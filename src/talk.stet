@@ -66,6 +66,7 @@ fn Session.read_line(self, edit connection: listener.Connection) -> List<u8>? {
 // Returns the reply, or none if that went to the player's outbox.
 fn Session.run(edit self, line: Str) -> Text? {
   match command.parse(line) {
+    :rules => manual.rules
     :help => manual.help
     :quit => {
       @has_quit = true
