@@ -23,6 +23,7 @@ pub fn weather(rainfall: Rainfall) -> List<Text> {
 
 // Each town's announced chance and final one, as in 70>85.
 pub fn changes(card: Card) -> List<Text> {
+  if card.final is none { return percents(none) }
   List.filled_by(town_count, town => "{chance(card.announced, town)}>{chance(card.final, town)}")
 }
 

@@ -21,7 +21,7 @@ pub fn after(view: View) -> Text {
     if view.storms.any(storm => storm.rains_on(square)) { "///" } else { " . " }
   })
 
-  "{grid}\n{jacket_line(view)}"
+  "{grid}\nRain (///) falls around each storm that lasted.\n{jacket_line(view)}"
 }
 
 // `cell` gives the three characters for a square that has no town.

@@ -38,7 +38,7 @@ test "a seeded map is drawn square by square" {
     | .  .  .  .  .  .  .  .  .  . R8  . B5 B5  .  .  . |
     | .  .  . [A] .  .  .  .  .  .  .  .  .  .  .  .  . |
     | .  .  .  .  .  .  .  .  . [D] .  .  .  .  .  .  . |
-    | .  .  .  .  .  . [E] .  .  .  .  . [C] .  .  .  . |
+    | .  .  .  .  .  . [C] .  .  .  .  . [E] .  .  .  . |
     | .  .  .  .  .  .  .  .  .  .  .  .  .  .  .  .  . |
     | .  .  .  .  .  .  .  .  .  .  .  .  .  .  .  .  . |
     +---------------------------------------------------+
@@ -55,10 +55,11 @@ test "a seeded map is drawn square by square" {
     | .  .  .  .  .  .  .  .  .  .  .  .  .  .  .  .  . |
     | .  .  . [A] .  .  .  .  .  .  .  .  .  .  .  .  . |
     | .  .  .  .  .  .  .  . ///[D]/// .  .  .  .  .  . |
-    | .  .  .  .  .  . [E] . ////R//// . [C] .  .  .  . |
+    | .  .  .  .  .  . [C] . ////R//// . [E] .  .  .  . |
     | .  .  .  .  .  .  .  . ///////// .  .  .  .  .  . |
     | .  .  .  .  .  .  .  .  .  .  .  .  .  .  .  .  . |
     +---------------------------------------------------+
+    Rain (///) falls around each storm that lasted.
     Your jacket is green, so you can't see green storms.
     """
 }

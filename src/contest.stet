@@ -125,8 +125,9 @@ pub fn Contest.enforce_deadline(edit self, edit mail: Mail) {
 fn Contest.restart_clock(edit self) { @deadline = Clock.monotonic() + @time_limit }
 
 fn Contest.open_round(edit self, edit mail: Mail) {
-  order = @presenters.map(presenter => presenter.label()).join(", ")
-  @tell_each(edit mail, place => "\n{@map_page(place)}\nSpeaking order: {order}.\n")
+  labels = @presenters.map(presenter => presenter.label())
+  order = labels.chunks(3).map(line => line.join(", ")).join(",\n       ")
+  @tell_each(edit mail, place => "\n{@map_page(place)}\nOrder: {order}.\n")
   @call_speaker(edit mail)
 }
 

@@ -216,7 +216,7 @@ test "everyone opens one round, and then the studio is free for another contest"
     expect send("ann", "next").ends_with("ann is ready.\n")
     expect send("ann", "next") == "Sorry: Not now. You're ready, and others are still reading.\n"
     _ = send("bob", "next")
-    expect send("cat", "next").contains("Speaking order: bob (green), cat (blue), ann (red).")
+    expect send("cat", "next").contains("Order: bob (green), cat (blue), ann (red).")
 
     _ = play_round(["bob", "cat", "ann"])
     for name in cast { _ = send(name, "next") }
@@ -240,13 +240,13 @@ test "the next round doesn't wait for a presenter who leaves" {
   })
 }
 
-// The true odds for this map are 81, 84, 53 and 0.
+// The true odds for this map are 81, 0, 53 and 84.
 test "the results show who was overconfident, and who learned the most" {
   with_server(() => {
     _ = start_contest()
     _ = announce_all(cast)
     _ = send("ann", "revise 70 50 50 50")
-    _ = send("bob", "revise 80 80 50 10")
+    _ = send("bob", "revise 80 10 50 80")
     expect send("cat", "revise 10 50 100 50").contains("""
       Overconfident: cat said 10% for Ashby, where the true odds were 81%.
       Learned the most: bob, who revised 100 percentage points toward the true odds.
@@ -271,7 +271,7 @@ test "each step ends at its own deadline, and no sooner" {
     wait(181s)
     results = receive("ann")
     expect results.contains("ann (red)                10>10    20>20    30>30    40>40")
-    expect results.contains("bob (green)                ->-      ->-      ->-      ->-        0")
+    expect results.contains("bob (green)                  -        -        -        -        0")
     expect results.contains("cat (blue)                50>1     50>2     50>3     50>4")
 
     wait(181s)

@@ -23,7 +23,7 @@ test "a round goes from announcements to revisions to weather, and never back" {
 
   outcome = round.move_weather(edit dice) else panic("everyone has locked")
   expect outcome.cards.map(card => card.final) == [low, high, none]
-  expect outcome.true_odds == [81, 84, 53, 0]
+  expect outcome.true_odds == [81, 0, 53, 84]
   expect not round.lock(2, high)
   expect round.move_weather(edit dice) is none
 }

@@ -66,7 +66,7 @@ pub fn Sky.new(seed: u64, round_number: Int, jackets: [Color]) -> Sky {
 
   var rng = random.stream(seed, round_number)
   wind = Wind.all[rng.below(Wind.all.size)]
-  towns = place_towns(edit rng, wind)
+  var towns = place_towns(edit rng, wind)
   first_jacket = rng.below(jackets.size)
   var storms = List<Storm>()
   while storms.size < storm_count {
@@ -78,6 +78,7 @@ pub fn Sky.new(seed: u64, round_number: Int, jackets: [Color]) -> Sky {
     storms.push(Storm { color, strength: rng.between(4, 9), at })
   }
 
+  towns.sort_by(town => town.x)  // A forecast then reads across the map.
   Sky { wind, towns, storms }
 }
 
