@@ -1,0 +1,154 @@
+#!/usr/bin/env python3
+"""Plays many whole contests at once against the built server, over real sockets.
+
+The bots know only what the `rules` command tells a player. They check the server's maps, true odds
+and points against their own, and that listening to colleagues pays.
+"""
+import asyncio
+import os
+import re
+import subprocess
+
+STUDIOS = int(os.environ.get("STUDIOS", 120))
+PORT = int(os.environ["PORT"])
+WINDS = {"east": (3, 0), "west": (-3, 0), "south": (0, 3), "north": (0, -3)}
+
+
+class Bot:
+    async def join(self, name, studio):
+        self.name, self.total = name, 0
+        self.reader, self.writer = await asyncio.open_connection("127.0.0.1", PORT)
+        self.send(f"join {name} {studio}")
+        await self.read_through("walks in")
+        return self
+
+    def send(self, line):
+        self.writer.write(f"{line}\r\n".encode())
+
+    async def read_through(self, marker):
+        text = ""
+        while True:
+            line = (await self.reader.readline()).decode()
+            assert line and not line.startswith("Sorry"), text + line
+            text += line
+            if marker in line:
+                return text
+
+    async def read_map(self):
+        """Returns what's on the next map, by its square, and the text that came with it."""
+        text = await self.read_through("Your jacket is")
+        self.letter = re.search(r"Your jacket is (.)", text)[1].upper()
+        rows = re.findall(r"^\|(.*)\|", text, re.M)
+        assert len(rows) == 11 and self.letter not in "".join(rows), text
+        cells = {(x, y): row[3 * x:3 * x + 3] for y, row in enumerate(rows) for x in range(17)}
+        return {square: cell for square, cell in cells.items() if cell != " . "}, text
+
+
+def odds(features, wind):
+    """Each town's chance of rain, by trying every place where every storm could land."""
+    towns = sorted((cell, square) for square, cell in features.items() if cell[0] == "[")
+    chances = []
+    for _, (town_x, town_y) in towns:
+        dry = 1
+        for (x, y), cell in features.items():
+            if cell[0] != "[":
+                hits = sum(
+                    abs(x + wind[0] + dx - town_x) <= 1 and abs(y + wind[1] + dy - town_y) <= 1
+                    for dx in (-1, 0, 1) for dy in (-1, 0, 1))
+                dry *= 1 - int(cell[1]) / 10 * hits / 9
+        chances.append(100 * (1 - dry))
+    return chances
+
+
+def points(chances, rain):
+    return sum(10_000 - (chance - 100 * wet) ** 2 for chance, wet in zip(chances, rain))
+
+
+def row(text, label):
+    return re.search(rf"^{label}(?: \(\w+\))? +(.*)$", text, re.M)[1].split()
+
+
+async def play_round(order):
+    """Returns how many more points the revisions earned than the announcements would have."""
+    whole_map = {}
+    for bot in order:
+        bot.map, text = await bot.read_map()
+        wind = WINDS[re.search(r"3 squares (\w+)", text)[1]]
+        bot.said = [round(chance) for chance in odds(bot.map, wind)]
+        whole_map |= bot.map
+    assert len(whole_map) == 12
+    for bot in order:
+        assert bot.map == {at: cell for at, cell in whole_map.items() if cell[0] != bot.letter}
+        await bot.read_through("YOUR TURN")
+        bot.send("forecast " + " ".join(map(str, bot.said)))
+
+    # A hidden storm can only add rain, so the highest chance that anyone gave is the best one.
+    final = [max(chances) for chances in zip(*(bot.said for bot in order))]
+    for bot in order:
+        await bot.read_through("IN PRIVATE")
+        bot.send("revise " + " ".join(map(str, final)))
+
+    gain = 0
+    for bot in order:
+        await bot.read_map()
+        text = await bot.read_through("Learned the most")
+        rain = [word == "RAIN" for word in row(text, "The weather")]
+        for shown, chance in zip(row(text, "The true odds"), odds(whole_map, wind), strict=True):
+            assert abs(int(shown[:-1]) - chance) <= 0.5 + 1e-9, text
+        earned = points(bot.said, rain) + 3 * points(final, rain)
+        bot.total += earned
+        assert row(text, bot.name)[4:] == [f"{earned:,}", f"{bot.total:,}"], text
+        gain += points(final, rain) - points(bot.said, rain)
+    return gain
+
+
+async def play_contest(studio):
+    size = 3 + studio % 4
+    bots = [await Bot().join(f"presenter{i:03}", f"s{studio}") for i in range(size)]
+    bots[0].send("start")
+    gain = 0
+    for number in range(size):
+        gain += await play_round(bots[number:] + bots[:number])
+        if number < size - 1:
+            for bot in bots:
+                bot.send("next")
+
+    best = max(bot.total for bot in bots)
+    for bot in bots:
+        line = (await bot.read_through("Forecaster of the year")).splitlines()[-1]
+        assert all((other.name in line) == (other.total == best) for other in bots), line
+        bot.writer.close()
+    return gain
+
+
+async def misbehave():
+    """One player floods the server and never reads, and another sends a 10 MB line."""
+    deaf = await Bot().join("deaf", "rowdy")
+    deaf.writer.write(b"rules\n" * 50_000)
+    loud = await Bot().join("loud", "rowdy")
+    await loud.read_through("Waiting for 1 more")
+    loud.send("x" * 10_000_000)
+    assert await loud.reader.readline() == b"Sorry: That line is too long.\n"
+    loud.send("look")
+    await loud.read_through("In the studio: deaf, loud.")
+    return deaf, loud
+
+
+async def play_all():
+    rowdy = await asyncio.wait_for(misbehave(), 60)
+    gains = await asyncio.wait_for(asyncio.gather(*map(play_contest, range(STUDIOS))), 120)
+    for bot in rowdy:
+        bot.writer.transport.abort()
+    assert sum(gains) > 0, "listening to colleagues didn't pay"
+    print(f"{STUDIOS} contests played, and revising paid in {sum(gain > 0 for gain in gains)}")
+
+
+server = subprocess.Popen(
+    [os.environ["PROGRAM"], "--listen", f"127.0.0.1:{PORT}"], stdout=subprocess.PIPE, text=True)
+try:
+    assert server.stdout.readline().startswith("listening on")
+    asyncio.run(play_all())
+    server.terminate()
+    assert server.wait(10) == 0
+finally:
+    server.kill()
