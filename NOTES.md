@@ -12,3 +12,20 @@
 4. We announce one at a time, and I hear the earlier forecasts before I give mine.
 5. I get one revision, and nobody sees it until the weather has moved.
 6. Nobody can hold up a contest by going quiet or leaving.
+
+## Other rules
+- A name, of a player or a studio, is 1 to 12 ASCII letters or digits. Names and commands are read in lower case, and a chance may end in `%`.
+- A command that's refused gets a line that begins `Sorry:`, and changes nothing. So does a line of over 256 bytes.
+- Jackets go by order of arrival: red, green, blue, yellow, purple, orange. They stay the same for a whole contest.
+- The eight storms are dealt among the jackets in play, so everyone misses at least one. Towns and the wind have no color.
+- The seed fixes the maps, but not how the storms move, which is drawn once the forecasts have locked. Players are never told the seed.
+- After each round, whoever spoke first goes to the end of the order.
+- A presenter who runs out of time, or has left, announces nothing and earns nothing for that. They can still give a final forecast if they're there. Without a revision, the announcement stands as the final.
+- The others are told when someone locks in, but not whether they revised.
+- Nobody can join a studio during its contest, and that includes a player who lost their connection. The contest goes on with whoever is left, and those who left keep their place in the standings.
+- The true odds are what someone who saw every storm would forecast, to the nearest percent. Both verdicts go by them and not by the weather, and neither earns points.
+- A final chance is overconfident if it gives rain, or a dry day, at least 75%, and that's at least 20 percentage points more than the true odds do. A round shows each presenter's worst, and a contest shows who had the most.
+- Whoever's revision came the most percentage points nearer to the true odds, over all of the towns, learned the most. Someone who announced nothing has nothing to compare.
+- Ties share a rank or a verdict.
+- When a contest ends, its players stay in the studio and can start another.
+- A visitor with no seat, or anyone partway through a line, is dropped after ten quiet minutes. A player is also dropped if they stop reading for a minute while the server is waiting to send, or if 64 KB of news is waiting for them.

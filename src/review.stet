@@ -3,8 +3,8 @@
 import ./round { Card }
 import ./scoring { Forecast, Percent, town_count }
 
-pub const confident_chance = 75
-pub const overconfidence_margin = 20
+const confident_chance = 75
+const overconfidence_margin = 20
 
 // How much surer of rain, or of a dry day, a confident chance was than the true odds.
 fn excess_confidence(chance: Percent, true_odds: Percent) -> Int {
