@@ -56,7 +56,7 @@ pub proof fn nearer_earns_more(belief: Belief, near: Percent, far: Percent) {
     == (distance(near, belief) < distance(far, belief))
 
   shortfall_is_squared_distance(near, belief)
-  shortfall_is_squared_distance(far, belief)
+  shortfall_is_squared_distance(far, belief)  // The two averages differ only in their shortfalls.
   squares_keep_order(distance(near, belief), distance(far, belief))
 }
 
