@@ -1,5 +1,4 @@
 // The weather map: how a seed lays it out, what each presenter sees of it, and how it moves.
-import arrays
 import random { Rng }
 import ./scoring { Forecast, Percent, Rainfall, town_count }
 
@@ -122,12 +121,17 @@ pub fn Sky.move_storms(self, edit dice: Rng) -> Weather {
     storms.push(Storm { ..storm, at: storm.at.blown(@wind, wind_speed).wobbled(edit dice) })
   }
 
-  rainfall = arrays.map(@towns, town => storms.any(storm => storm.rains_on(town)))
+  var rainfall: Rainfall = [false; town_count]
+  for i, town in @towns { rainfall[i] = storms.any(storm => storm.rains_on(town)) }
   Weather { sky: Sky { wind: @wind, towns: @towns, storms }, rainfall }
 }
 
 // What someone who saw every storm would forecast, to the nearest percent.
-pub fn Sky.true_odds(self) -> Forecast { arrays.map(@towns, town => @chance_of_rain(town)) }
+pub fn Sky.true_odds(self) -> Forecast {
+  var odds: Forecast = [0; town_count]
+  for i, town in @towns { odds[i] = @chance_of_rain(town) }
+  odds
+}
 
 fn Sky.chance_of_rain(self, town: Square) -> Percent {
   var dry = 1.0
