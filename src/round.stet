@@ -22,9 +22,10 @@ pub type Round { sky: Sky, cards: List<Card>, turns_taken: Size, weather: Weathe
   }
   claim every method { keeps_its_word(old self, self) }
 
-// Nothing that's settled ever changes: an announcement, a locked card, or the weather.
+// Nothing that's settled ever changes: the map, an announcement, a locked card or the weather.
 spec fn keeps_its_word(was: Round, now: Round) -> Bool {
-  now.cards.size == was.cards.size
+  now.sky == was.sky
+    and now.cards.size == was.cards.size
     and now.turns_taken >= was.turns_taken
     and (every place in 0..was.turns_taken {
       now.cards[place].announced == was.cards[place].announced
@@ -41,7 +42,7 @@ pub fn Round.new(take sky: Sky, presenter_count: Size) -> Round {
 
 // The map as it was before the storms moved.
 pub fn Round.view(self, jacket: Color) -> View {
-  claim result.jacket == jacket
+  claim result.jacket == jacket and result == @sky.seen_by(jacket)
 
   @sky.seen_by(jacket)
 }

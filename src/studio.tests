@@ -47,3 +47,33 @@ fn Studio.wait_a_minute(edit self, edit mail: Mail) {
   _ = tasks.sleep(1m)
   @enforce_deadline(edit mail)
 }
+
+fn started_studio(edit mail: Mail, seed: u64?) -> Studio {
+  var studio = Studio(Settings { seed, time_limit: 1m })
+  for name in ["ann", "bob", "cat"] { studio.join(edit mail, name) }
+  studio.act(edit mail, "ann", :start)
+  studio
+}
+
+fn opening_mail(seed: u64?) -> Mail {
+  var mail = Mail {}
+  _ = started_studio(edit mail, seed)
+  mail
+}
+
+test "contests share their maps only if the server was given a seed" {
+  expect opening_mail(7) == opening_mail(7)
+  expect opening_mail(none) != opening_mail(none)
+}
+
+test "a move that just beats the deadline doesn't cost the next presenter their turn" {
+  var mail = Mail {}
+  var studio = started_studio(edit mail, 7)
+  _ = tasks.sleep(1m)
+  expect studio.is_overdue()
+  studio.act(edit mail, "ann", :forecast([1, 2, 3, 4]))
+
+  var later = Mail {}
+  studio.enforce_deadline(edit later)
+  expect later.letters.is_empty()
+}
