@@ -254,6 +254,20 @@ test "the results show who was overconfident, and who learned the most" {
   })
 }
 
+test "a presenter who announced nothing is paid for their final chances alone" {
+  with_server(() => {
+    _ = start_contest()
+    wait(181s)
+    _ = announce_all(["bob", "cat"])
+    _ = send("ann", "revise 50 50 50 50")
+    _ = send("bob", "keep")
+    expect send("cat", "keep").contains("""
+      ann (red)                 ->50     ->50     ->50     ->50   90,000   90,000
+      bob (green)              50>50    50>50    50>50    50>50  120,000  120,000
+      """)
+  })
+}
+
 test "each step ends at its own deadline, and no sooner" {
   with_server(() => {
     _ = start_contest()

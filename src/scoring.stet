@@ -33,8 +33,24 @@ fn forecast_points(forecast: Forecast?, rainfall: Rainfall) -> Int {
 // All that a presenter earns in a round. A forecast that was never given earns nothing.
 pub fn round_points(announced: Forecast?, final: Forecast?, rainfall: Rainfall) -> Int {
   claim 0 <= result <= 160_000
+  claim result == promised_points(announced, rainfall) + 3 * promised_points(final, rainfall)
 
   forecast_points(announced, rainfall) + final_weight * forecast_points(final, rainfall)
+}
+
+// What players are told that a forecast earns: for each town, 10,000 less the square of its miss.
+spec fn promised_points(forecast: Forecast?, rainfall: Rainfall) -> Int {
+  chances = forecast else return 0
+  40_000
+    - squared_miss(chances[0], rainfall[0])
+    - squared_miss(chances[1], rainfall[1])
+    - squared_miss(chances[2], rainfall[2])
+    - squared_miss(chances[3], rainfall[3])
+}
+
+spec fn squared_miss(chance: Int, rained: Bool) -> Int {
+  truth = if rained { 100 } else { 0 }
+  (chance - truth) * (chance - truth)
 }
 
 // A belief that the chance of rain is wet / (wet + dry). It needn't be a whole percentage.

@@ -1,7 +1,7 @@
 // Sums up how the presenters have done, in a round or in a whole contest.
 import ./board
 import ./review { Call }
-import ./round { Outcome }
+import ./round { Card, Outcome }
 import ./scoring { round_points }
 import ./sky { town_names }
 
@@ -9,6 +9,13 @@ pub data Standing { name: Text, points: Int = 0, learning: Int = 0, overconfiden
 
 // What the presenter at this place in the speaking order made of one round.
 pub fn of_round(name: Str, place: Size, outcome: Outcome) -> Standing {
+  require place < outcome.cards.size
+  claim result.name == name
+
+  // They're paid for just what's on their own card, so the proofs of honesty apply to these points.
+  spec own = outcome.cards[place]
+  claim result.points == round_points(own.announced, own.final, outcome.weather.rainfall)
+
   card = outcome.cards[place]
   Standing {
     name,
@@ -18,7 +25,18 @@ pub fn of_round(name: Str, place: Size, outcome: Outcome) -> Standing {
   }
 }
 
+// Staying silent in your turn never pays, whatever you go on to lock in, and whatever others do.
+pub proof fn dead_air_never_pays(name: Str, place: Size, silent: Outcome, spoken: Outcome) {
+  require place < silent.cards.size, place < spoken.cards.size
+  require silent.weather.rainfall == spoken.weather.rainfall
+  require silent.cards[place] == Card { ..spoken.cards[place], announced: none }
+
+  claim of_round(name, place, silent).points <= of_round(name, place, spoken).points
+}
+
 pub fn Standing.add(edit self, round: Standing) {
+  claim @name == old @name and @points == old @points + round.points
+
   @points += round.points
   @learning += round.learning
   @overconfident.extend(round.overconfident)
