@@ -4,8 +4,8 @@ import ./board
 import ./chart
 import ./command { refusal }
 import ./mail { Mail }
-import ./round { Outcome, Round }
-import ./scoring { Forecast }
+import ./round { Outcome, Round, keeps_its_word }
+import ./scoring { Forecast, round_points }
 import ./sky { Color, Sky }
 import ./standings { Standing }
 
@@ -29,9 +29,66 @@ pub type Contest {
   round: Round,
   outcome: Outcome? = none,  // once this round's weather has moved
 }
+  claim @round.all_cards().size == @presenters.size
+  // The results are for the cards that were locked in.
+  claim @outcome?.weather == @round.moved_weather()
+  claim if @outcome is some(outcome) { outcome.cards == @round.all_cards() }
+  claim every method {
+    is_same_round(old self, self) or is_next_round(old self, self)
+  }
+
+// Within a round, what's settled stays settled, and a total changes only as the weather moves, by
+// what that presenter's own card earns.
+spec fn is_same_round(was: Contest, now: Contest) -> Bool {
+  now.round_number == was.round_number
+    and keeps_its_word(was.round, now.round)
+    and now.presenters.size == was.presenters.size
+    and every place, presenter in was.presenters {
+      is_carried_over(
+        presenter,
+        now.presenters[place],
+        points_due(now, place) - points_due(was, place),
+      )
+    }
+}
+
+// Once a round has been scored, its opener goes to the end of the order, and no total changes.
+spec fn is_next_round(was: Contest, now: Contest) -> Bool {
+  now.round_number == was.round_number + 1
+    and was.outcome is not none
+    and now.outcome is none
+    and now.presenters.size == was.presenters.size
+    and every place, presenter in now.presenters {
+      is_carried_over(
+        was.presenters[if place + 1 < was.presenters.size { place + 1 } else { 0 }],
+        presenter,
+        0,
+      )
+    }
+}
+
+spec fn is_carried_over(was: Presenter, now: Presenter, gain: Int) -> Bool {
+  now.name == was.name
+    and now.jacket == was.jacket
+    and now.total.name == was.total.name
+    and now.total.points == was.total.points + gain
+}
+
+spec fn points_due(contest: Contest, place: Int) -> Int {
+  outcome = contest.outcome else return 0
+  card = outcome.cards.get(place) else return 0
+  round_points(card.announced, card.final, outcome.weather.rainfall)
+}
 
 pub fn Contest.start(edit mail: Mail, names: [Text], seed: u64, time_limit: Duration) -> Contest {
   require 1 <= names.size <= Color.all.size
+  claim result.round_number == 1 and result.outcome is none and result.presenters.size == names.size
+  claim every i, presenter in result.presenters {
+    presenter.name == names[i]
+      and presenter.jacket == Color.all[i]
+      and presenter.total.name == names[i]
+      and presenter.total.points == 0
+  }
 
   presenters = List.filled_by(names.size, i => {
     Presenter { name: names[i], jacket: Color.all[i], total: Standing { name: names[i] } }
@@ -50,6 +107,11 @@ fn new_round(seed: u64, number: Int, presenter_count: Size) -> Round {
 pub fn Contest.is_over(self) -> Bool { @outcome is not none and @round_number == @presenters.size }
 
 pub fn Contest.announce(edit self, edit mail: Mail, name: Str, forecast: Forecast) {
+  // It's accepted in their own turn and at no other time, and goes on their own card.
+  claim succeeds == ((old @round).speaker() == (old self).place_of(name))
+  claim if succeeds { @round.all_cards()[@place_of(name)].announced == forecast }
+  claim if fails { identical(self, old self) and identical(mail, old mail) }
+
   place = @place_of(name)
   if not @round.announce(place, forecast) { fail refusal("Not now. {@prompt(place)}") }
   @tell_all(edit mail, "{@presenters[place].label()} says: {board.sentence(forecast)}.")
@@ -58,6 +120,16 @@ pub fn Contest.announce(edit self, edit mail: Mail, name: Str, forecast: Forecas
 
 // Locks in a revision, or with none the announced forecast. The others aren't told which.
 pub fn Contest.lock(edit self, edit mail: Mail, name: Str, revision: Forecast?) {
+  // It's accepted once, after the last announcement, and goes on their own card.
+  spec own = (old self).place_of(name)
+  spec given = revision else (old @round).all_cards()[own].announced
+  claim succeeds == ((old @round).may_revise(own) and given is not none)
+  claim if succeeds {
+    @round.all_cards()[own].is_locked and @round.all_cards()[own].final == given
+  }
+
+  claim if fails { identical(self, old self) and identical(mail, old mail) }
+
   place = @place_of(name)
   if not @round.may_revise(place) { fail refusal("Not now. {@prompt(place)}") }
   final = (revision else @round.announcements()[place])
@@ -157,6 +229,8 @@ fn Contest.let_announcement_stand(edit self, place: Size) {
 
 // Nobody waits for a presenter who has left.
 fn Contest.finish_round_if_locked(edit self, edit mail: Mail) {
+  claim is_same_round(old self, self)
+
   for place in 0..@presenters.size {
     if not @presenters[place].is_present { @let_announcement_stand(place) }
   }
@@ -164,9 +238,9 @@ fn Contest.finish_round_if_locked(edit self, edit mail: Mail) {
   // The dice don't come from the map's seed, so knowing that doesn't tell anyone the weather.
   var dice = random.new(Random.bytes(8).load_le64(0))
   outcome = @round.move_weather(edit dice) else return
+  @outcome = outcome
   for place, standing in @round_standings(outcome) { @presenters[place].total.add(standing) }
 
-  @outcome = outcome
   @restart_clock()
   @tell_each(edit mail, place => "\n{@results_page(place, outcome)}\n")
   if @is_over() {
@@ -177,12 +251,17 @@ fn Contest.finish_round_if_locked(edit self, edit mail: Mail) {
 }
 
 fn Contest.next_round_if_ready(edit self, edit mail: Mail) {
+  proved require @outcome is not none
+
   if @presenters.all(presenter => presenter.is_ready or not presenter.is_present) {
     @next_round(edit mail)
   }
 }
 
 fn Contest.next_round(edit self, edit mail: Mail) {
+  proved require @outcome is not none
+  claim is_next_round(old self, self)
+
   for edit presenter in @presenters { presenter.is_ready = false }
   opener = @presenters.remove(0)
   @presenters.push(opener)
@@ -258,6 +337,8 @@ fn Contest.round_standings(self, outcome: Outcome) -> List<Standing> {
 }
 
 fn Contest.place_of(self, name: Str) -> Size {
+  claim result < @presenters.size and @presenters[result].name == name
+
   @presenters.find_where(presenter => presenter.name == name)
     else panic("everyone in a studio is in its contest")
 }

@@ -23,7 +23,7 @@ pub type Round { sky: Sky, cards: List<Card>, turns_taken: Size, weather: Weathe
   claim every method { keeps_its_word(old self, self) }
 
 // Nothing that's settled ever changes: the map, an announcement, a locked card or the weather.
-spec fn keeps_its_word(was: Round, now: Round) -> Bool {
+pub spec fn keeps_its_word(was: Round, now: Round) -> Bool {
   now.sky == was.sky
     and now.cards.size == was.cards.size
     and now.turns_taken >= was.turns_taken
@@ -35,6 +35,11 @@ spec fn keeps_its_word(was: Round, now: Round) -> Bool {
     })
     and (was.weather is none or now.weather == was.weather)
 }
+
+// Other modules' claims can see the cards and the weather, though their code can't.
+pub spec fn Round.all_cards(self) -> [Card] { @cards }
+
+pub spec fn Round.moved_weather(self) -> Weather? { @weather }
 
 pub fn Round.new(take sky: Sky, presenter_count: Size) -> Round {
   Round { sky, cards: List.filled(presenter_count, Card {}), turns_taken: 0, weather: none }
