@@ -30,6 +30,11 @@ pub type Contest {
   outcome: Outcome? = none,  // once this round's weather has moved
 }
   claim @round.all_cards().size == @presenters.size
+  // Each round is played on the map that the seed gives for its number.
+  claim 1 <= @presenters.size <= Color.all.size
+  claim if Sky(@seed, @round_number, Color.all[..@presenters.size]) returns sky {
+    @round.whole_sky() == sky
+  }
   // The results are for the cards that were locked in.
   claim @outcome?.weather == @round.moved_weather()
   claim if @outcome is some(outcome) { outcome.cards == @round.all_cards() }
@@ -41,6 +46,7 @@ pub type Contest {
 // what that presenter's own card earns.
 spec fn is_same_round(was: Contest, now: Contest) -> Bool {
   now.round_number == was.round_number
+    and now.seed == was.seed
     and keeps_its_word(was.round, now.round)
     and now.presenters.size == was.presenters.size
     and every place, presenter in was.presenters {
@@ -55,6 +61,7 @@ spec fn is_same_round(was: Contest, now: Contest) -> Bool {
 // Once a round has been scored, its opener goes to the end of the order, and no total changes.
 spec fn is_next_round(was: Contest, now: Contest) -> Bool {
   now.round_number == was.round_number + 1
+    and now.seed == was.seed
     and was.outcome is not none
     and now.outcome is none
     and now.presenters.size == was.presenters.size
@@ -82,6 +89,7 @@ spec fn points_due(contest: Contest, place: Int) -> Int {
 
 pub fn Contest.start(edit mail: Mail, names: [Text], seed: u64, time_limit: Duration) -> Contest {
   require 1 <= names.size <= Color.all.size
+  claim result.seed == seed and result.time_limit == time_limit
   claim result.round_number == 1 and result.outcome is none and result.presenters.size == names.size
   claim every i, presenter in result.presenters {
     presenter.name == names[i]
@@ -231,11 +239,15 @@ fn Contest.let_announcement_stand(edit self, place: Size) {
 fn Contest.finish_round_if_locked(edit self, edit mail: Mail) {
   claim is_same_round(old self, self)
 
+  // The dice are drawn afresh, so knowing the map's seed doesn't tell anyone the weather.
+  claim before Round.move_weather(_, dice) {
+    last Random.bytes(8) returned drawn and identical(dice, random.new(drawn.load_le64(0)))
+  }
+
   for place in 0..@presenters.size {
     if not @presenters[place].is_present { @let_announcement_stand(place) }
   }
 
-  // The dice don't come from the map's seed, so knowing that doesn't tell anyone the weather.
   var dice = random.new(Random.bytes(8).load_le64(0))
   outcome = @round.move_weather(edit dice) else return
   @outcome = outcome

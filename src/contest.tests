@@ -43,3 +43,39 @@ test "a presenter is paid for their own forecasts, by the weather that's shown" 
     expect row.words().list()[6..] == [points.with_commas()[..], points.with_commas()[..]]
   }
 }
+
+// Everyone says 50% and keeps it.
+fn Contest.play_round(edit self, edit mail: Mail) {
+  order = @presenters.map(presenter => presenter.name)
+  for name in order { @announce(edit mail, name, [50, 50, 50, 50]) }
+  for name in order { @lock(edit mail, name, none) }
+}
+
+test "each round has a map of its own" (seed: u64) {
+  var mail = Mail {}
+  var contest = Contest.start(edit mail, cast, seed, 1m)
+  for _ in 0..2 {
+    contest.play_round(edit mail)
+    for name in cast { contest.get_ready(edit mail, name) }
+  }
+
+  for i, name in cast {
+    maps = [1, 2, 3].map(n => chart.before(Sky(seed, n, Color.all[..3]).seen_by(Color.all[i])))
+    expect Set.of(maps).size == 3
+    for at, map in maps {
+      expect mail.text_for(name).contains("ROUND {at + 1} OF 3 ===\n{map}\n")
+    }
+  }
+}
+
+// Eight storms can end up in millions of ways, so two fair moves are all but never the same.
+test "contests with the same seed and the same forecasts have different weather" {
+  weathers = List.filled_by(5, _ => {
+    var mail = Mail {}
+    var contest = Contest.start(edit mail, cast, 7, 1m)
+    contest.play_round(edit mail)
+    contest.outcome?.weather
+  })
+
+  expect weathers.all(weather => weathers.count(other => other == weather) == 1)
+}

@@ -6,6 +6,8 @@ import cli
 import net
 import tasks
 import server/listener
+import ./contest
+import ./sky
 import ./state { Shared }
 import ./studio { Settings }
 import ./talk
@@ -18,6 +20,9 @@ data Options is cli.Cli {
   seed: u64?,                  // give every contest the same maps, in place of new and secret ones
   time_limit: TimeLimit = 3m,  // how long players have for each step
 }
+
+// The storms move in one place only, where the dice are proved to be fresh.
+claim never uses sky.Sky.move_storms except [contest.Contest.finish_round_if_locked]
 
 // The exit code is 2 for a bad option, and 1 for any other failure.
 fn main() {

@@ -36,7 +36,9 @@ pub spec fn keeps_its_word(was: Round, now: Round) -> Bool {
     and (was.weather is none or now.weather == was.weather)
 }
 
-// Other modules' claims can see the cards and the weather, though their code can't.
+// Other modules' claims can see a round's secrets, though their code can't.
+pub spec fn Round.whole_sky(self) -> Sky { @sky }
+
 pub spec fn Round.all_cards(self) -> [Card] { @cards }
 
 pub spec fn Round.moved_weather(self) -> Weather? { @weather }
