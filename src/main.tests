@@ -2,10 +2,16 @@
 import tasks
 import server/scenarios { checkpoint, close, send_sigterm, wait, write_bytes }
 
+import ./chart
+import ./sky { Color, Sky }
+
 with scenarios
 
-fn with_server(scenario: fn()) {
-  scenarios.run(main, settings: ["--listen", "127.0.0.1:8090", "--seed", "7"], scenario)
+fn with_server(scenario: fn()) { with_flags(["--seed", "7"], scenario) }
+
+fn with_flags(flags: [Str], scenario: fn()) {
+  address: List<Str> = ["--listen", "127.0.0.1:8090"]
+  scenarios.run(main, settings: address + flags, scenario)
 }
 
 // Sends a line on the named connection, which stays open, and returns what arrives.
@@ -119,6 +125,47 @@ test "each presenter gets the same map, less their own color" {
     expect pages[1].contains("| .  .  .  .  .  .  .  .  .  . R8  . B5 B5  .  .  . |")
     expect pages[2].contains("| .  .  .  .  .  .  .  .  .  . R8  .  .  .  .  .  . |")
   })
+}
+
+// All that each of the cast is sent before the weather moves, less the map that they may see. They
+// try every command at every step, cat runs out of time, and a fourth presenter leaves.
+fn heard_beside_the_map(seed: u64) -> List<Text> {
+  var heard = Map<Text, Text>()
+  with_flags(["--seed", "{seed}"], () => {
+    for name in cast + ["dan"] { heard[name] = join(name) }
+    steps = [
+      ("ann", "start"),
+      ("ann", "forecast 10 20 30 40"),
+      ("bob", "forecast 50 60 70 80"),
+      ("dan", "quit"),
+      ("cat", "wait"),
+      ("bob", "revise 1 2 3 4"),
+      ("ann", "keep"),
+    ]
+    for (player, line) in steps {
+      for name in cast {
+        heard[name].add(send(name, "look\nnext\nrules\nhelp\njoin {name}"))
+      }
+
+      if line == "wait" { wait(181s) } else { heard[player].add(send(player, line)) }
+    }
+
+    for name in cast {
+      heard[name].add(send(name, "look\nstart\nkeep\nforecast 1 2 3 4"))
+    }
+  })
+
+  List.filled_by(cast.size, i => {
+    map = chart.before(Sky(seed, 1, Color.all[..4]).seen_by(Color.all[i]))
+    heard[cast[i]].replace(map, "(the map)")
+  })
+}
+
+test "apart from their own map, what a presenter is sent doesn't depend on the seed or the storms" {
+  heard = heard_beside_the_map(7)
+  expect heard.all(text => text.count("(the map)") == 8 and not text.contains("STORMS MOVE"))
+  expect heard[2].contains("Dead air: cat") and heard[2].contains("ann has locked in.")
+  expect heard_beside_the_map(each(u64(8), 123_456_789, u64.max_value())) == heard
 }
 
 test "presenters announce in turn, and hear the earlier forecasts first" {
