@@ -6,7 +6,8 @@ import ./command { refusal }
 import ./mail { Mail }
 import ./round { Outcome, Round, keeps_its_word }
 import ./scoring { Forecast, round_points }
-import ./sky { Color, Sky }
+import ./seed { Seed }
+import ./sky { Color }
 import ./standings { Standing }
 
 data Presenter {
@@ -21,7 +22,7 @@ fn Presenter.label(self) -> Text { "{@name} ({@jacket.name})" }
 
 // There are as many rounds as presenters, so that each has every place in the speaking order once.
 pub type Contest {
-  seed: u64,
+  seed: Seed,
   time_limit: Duration,  // for each turn, for the revisions, and for reading the results
   deadline: MonotonicTime = MonotonicTime.distant_future(),
   presenters: List<Presenter>,  // in this round's speaking order
@@ -31,10 +32,7 @@ pub type Contest {
 }
   claim @round.all_cards().size == @presenters.size
   // Each round is played on the map that the seed gives for its number.
-  claim 1 <= @presenters.size <= Color.all.size
-  claim if Sky(@seed, @round_number, Color.all[..@presenters.size]) returns sky {
-    @round.whole_sky() == sky
-  }
+  claim @seed.gives(@round_number, @presenters.size, @round.whole_sky())
   // The results are for the cards that were locked in.
   claim @outcome?.weather == @round.moved_weather()
   claim if @outcome is some(outcome) { outcome.cards == @round.all_cards() }
@@ -87,7 +85,7 @@ spec fn points_due(contest: Contest, place: Int) -> Int {
   round_points(card.announced, card.final, outcome.weather.rainfall)
 }
 
-pub fn Contest.start(edit mail: Mail, names: [Text], seed: u64, time_limit: Duration) -> Contest {
+pub fn Contest.start(edit mail: Mail, names: [Text], seed: Seed, time_limit: Duration) -> Contest {
   require 1 <= names.size <= Color.all.size
   claim result.seed == seed and result.time_limit == time_limit
   claim result.round_number == 1 and result.outcome is none and result.presenters.size == names.size
@@ -102,14 +100,10 @@ pub fn Contest.start(edit mail: Mail, names: [Text], seed: u64, time_limit: Dura
     Presenter { name: names[i], jacket: Color.all[i], total: Standing { name: names[i] } }
   })
 
-  round = new_round(seed, 1, names.size)
+  round = seed.deal(1, names.size)
   var contest = Contest { seed, time_limit, presenters, round_number: 1, round }
   contest.open_round(edit mail)
   contest
-}
-
-fn new_round(seed: u64, number: Int, presenter_count: Size) -> Round {
-  Round(Sky(seed, number, Color.all[..presenter_count]), presenter_count)
 }
 
 pub fn Contest.is_over(self) -> Bool { @outcome is not none and @round_number == @presenters.size }
@@ -278,7 +272,7 @@ fn Contest.next_round(edit self, edit mail: Mail) {
   opener = @presenters.remove(0)
   @presenters.push(opener)
   @round_number += 1
-  @round = new_round(@seed, @round_number, @presenters.size)
+  @round = @seed.deal(@round_number, @presenters.size)
   @outcome = none
   @open_round(edit mail)
 }

@@ -1,3 +1,5 @@
+import ./sky { Sky }
+
 const cast: List<Text> = ["ann", "bob", "cat"]
 
 // All that this presenter has been sent.
@@ -8,7 +10,7 @@ fn Mail.text_for(self, name: Str) -> Text {
 // What bob and cat see, up to the moment when the last of them locks in.
 fn seen_beside(revision: Forecast?) -> Text {
   var mail = Mail {}
-  var contest = Contest.start(edit mail, cast, 7, 1m)
+  var contest = Contest.start(edit mail, cast, Seed(7), 1m)
   for name in cast { contest.announce(edit mail, name, [50, 50, 50, 50]) }
   contest.lock(edit mail, "ann", revision)
   contest.look(edit mail, "bob")
@@ -26,7 +28,7 @@ test "a presenter is paid for their own forecasts, by the weather that's shown" 
   final: [Forecast; 3],
 ) {
   var mail = Mail {}
-  var contest = Contest.start(edit mail, cast, 7, 1m)
+  var contest = Contest.start(edit mail, cast, Seed(7), 1m)
   for i, name in cast { contest.announce(edit mail, name, announced[i]) }
   for i, name in reverse cast { contest.lock(edit mail, name, final[i]) }
 
@@ -53,7 +55,7 @@ fn Contest.play_round(edit self, edit mail: Mail) {
 
 test "each round has a map of its own" (seed: u64) {
   var mail = Mail {}
-  var contest = Contest.start(edit mail, cast, seed, 1m)
+  var contest = Contest.start(edit mail, cast, Seed(seed), 1m)
   for _ in 0..2 {
     contest.play_round(edit mail)
     for name in cast { contest.get_ready(edit mail, name) }
@@ -72,7 +74,7 @@ test "each round has a map of its own" (seed: u64) {
 test "contests with the same seed and the same forecasts have different weather" {
   weathers = List.filled_by(5, _ => {
     var mail = Mail {}
-    var contest = Contest.start(edit mail, cast, 7, 1m)
+    var contest = Contest.start(edit mail, cast, Seed(7), 1m)
     contest.play_round(edit mail)
     contest.outcome?.weather
   })

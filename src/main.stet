@@ -7,6 +7,7 @@ import net
 import tasks
 import server/listener
 import ./contest
+import ./seed { Seed }
 import ./sky
 import ./state { Shared }
 import ./studio { Settings }
@@ -27,7 +28,7 @@ claim never uses sky.Sky.move_storms except [contest.Contest.finish_round_if_loc
 // The exit code is 2 for a bad option, and 1 for any other failure.
 fn main() {
   Options { listen: address, seed, time_limit } = cli.read<Options>("forecaster")
-  with Shared = state.new(Settings { seed, time_limit }) {
+  with Shared = state.new(Settings { seed: seed.map(number => Seed(number)), time_limit }) {
     has_listened = listener.serve(
       address.host,
       address.port,

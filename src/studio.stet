@@ -2,12 +2,13 @@
 import ./command { Action, refusal }
 import ./contest { Contest }
 import ./mail { Mail }
+import ./seed { Seed }
 
 const min_presenters = 3
 const max_presenters = 6
 
 // What whoever runs the server has chosen.
-pub data Settings { seed: u64?, time_limit: Duration }
+pub data Settings { seed: Seed?, time_limit: Duration }
 
 pub type Studio {
   settings: Settings,
@@ -74,8 +75,7 @@ fn Studio.act_off_air(edit self, edit mail: Mail, name: Str, action: Action) {
   if action is not :start { fail refusal("There's no contest on. {@next_step()}") }
   if @names.size < min_presenters { fail refusal(@next_step()) }
 
-  // The seed gives away the hidden storms, so players are never told it.
-  seed = @settings.seed else Random.bytes(8).load_le64(0)
+  seed = @settings.seed else Seed.random()
   mail.tell_each(@names, "{name} starts the contest.")
   @contest = Contest.start(edit mail, @names, seed, @settings.time_limit)
 }

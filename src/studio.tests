@@ -9,7 +9,7 @@ type Step = act(Player, Action) | leave(Player) | time_passes
 fn map_rows(text: Str) -> List<Str> { text.lines().filter_map(line => line.split('|').get(1)) }
 
 test "whatever players do, the contest ends, and no map shows its reader's color" (
-  seed: u64,
+  seed: Seed,
   last_player: Player,
   steps: List<Step>,
 ) {
@@ -48,27 +48,27 @@ fn Studio.wait_a_minute(edit self, edit mail: Mail) {
   @enforce_deadline(edit mail)
 }
 
-fn started_studio(edit mail: Mail, seed: u64?) -> Studio {
+fn started_studio(edit mail: Mail, seed: Seed?) -> Studio {
   var studio = Studio(Settings { seed, time_limit: 1m })
   for name in ["ann", "bob", "cat"] { studio.join(edit mail, name) }
   studio.act(edit mail, "ann", :start)
   studio
 }
 
-fn opening_mail(seed: u64?) -> Mail {
+fn opening_mail(seed: Seed?) -> Mail {
   var mail = Mail {}
   _ = started_studio(edit mail, seed)
   mail
 }
 
 test "contests share their maps only if the server was given a seed" {
-  expect opening_mail(7) == opening_mail(7)
+  expect opening_mail(Seed(7)) == opening_mail(Seed(7))
   expect opening_mail(none) != opening_mail(none)
 }
 
 test "a move that just beats the deadline doesn't cost the next presenter their turn" {
   var mail = Mail {}
-  var studio = started_studio(edit mail, 7)
+  var studio = started_studio(edit mail, Seed(7))
   _ = tasks.sleep(1m)
   expect studio.is_overdue()
   studio.act(edit mail, "ann", :forecast([1, 2, 3, 4]))
