@@ -1,4 +1,6 @@
 // Runs a contest: it takes the presenters' moves to the round, and tells them what happens.
+part secrecy
+
 import random
 import ./board
 import ./chart
@@ -7,7 +9,7 @@ import ./mail { Mail }
 import ./round { Outcome, Round, keeps_its_word }
 import ./scoring { Forecast, round_points }
 import ./seed { Seed }
-import ./sky { Color }
+import ./sky { Color, Sky }
 import ./standings { Standing }
 
 data Presenter {
@@ -30,9 +32,7 @@ pub type Contest {
   round: Round,
   outcome: Outcome? = none,  // once this round's weather has moved
 }
-  claim @round.all_cards().size == @presenters.size
-  // Each round is played on the map that the seed gives for its number.
-  claim @seed.gives(@round_number, @presenters.size, @round.whole_sky())
+  claim 1 <= @presenters.size <= Color.all.size and @round.all_cards().size == @presenters.size
   // The results are for the cards that were locked in.
   claim @outcome?.weather == @round.moved_weather()
   claim if @outcome is some(outcome) { outcome.cards == @round.all_cards() }
@@ -56,12 +56,14 @@ spec fn is_same_round(was: Contest, now: Contest) -> Bool {
     }
 }
 
-// Once a round has been scored, its opener goes to the end of the order, and no total changes.
+// Once a round has been scored, the next has its own map. The opener goes to the end of the order,
+// and no total changes.
 spec fn is_next_round(was: Contest, now: Contest) -> Bool {
   now.round_number == was.round_number + 1
     and now.seed == was.seed
     and was.outcome is not none
     and now.outcome is none
+    and now.seed.gives(now.round_number, now.presenters.size, now.round.whole_sky())
     and now.presenters.size == was.presenters.size
     and every place, presenter in now.presenters {
       is_carried_over(
@@ -88,6 +90,7 @@ spec fn points_due(contest: Contest, place: Int) -> Int {
 pub fn Contest.start(edit mail: Mail, names: [Text], seed: Seed, time_limit: Duration) -> Contest {
   require 1 <= names.size <= Color.all.size
   claim result.seed == seed and result.time_limit == time_limit
+  claim seed.gives(1, names.size, result.round.whole_sky())
   claim result.round_number == 1 and result.outcome is none and result.presenters.size == names.size
   claim every i, presenter in result.presenters {
     presenter.name == names[i]
@@ -132,6 +135,11 @@ pub fn Contest.lock(edit self, edit mail: Mail, name: Str, revision: Forecast?) 
 
   claim if fails { identical(self, old self) and identical(mail, old mail) }
 
+  // Unless it moves the weather, the others are told only that it happened.
+  claim before Mail.tell(_, to, text) {
+    to == name or text == "{name} has locked in." or Round.move_weather returned some(_)
+  }
+
   place = @place_of(name)
   if not @round.may_revise(place) { fail refusal("Not now. {@prompt(place)}") }
   final = (revision else @round.announcements()[place])
@@ -155,6 +163,9 @@ pub fn Contest.get_ready(edit self, edit mail: Mail, name: Str) {
 }
 
 pub fn Contest.look(self, edit mail: Mail, name: Str) {
+  claim before Sky.seen_by(_, jacket) { jacket == @presenters[@place_of(name)].jacket }
+  claim before Mail.tell(_, to, _) { to == name }
+
   place = @place_of(name)
   page = if @outcome is some(outcome) {
     @results_page(place, outcome)
@@ -201,8 +212,22 @@ fn Contest.restart_clock(edit self) { @deadline = Clock.monotonic() + @time_limi
 fn Contest.open_round(edit self, edit mail: Mail) {
   labels = @presenters.map(presenter => presenter.label())
   order = labels.chunks(3).map(line => line.join(", ")).join(",\n       ")
-  @tell_each(edit mail, place => "\n{@map_page(place)}\nOrder: {order}.\n")
+  for place in 0..@presenters.size { @show_map(edit mail, place, order) }
   @call_speaker(edit mail)
+}
+
+fn Contest.show_map(self, edit mail: Mail, place: Size, order: Str) {
+  claim before Sky.seen_by(_, jacket) { jacket == @presenters[place].jacket }
+  claim before Mail.tell(_, to, _) { to == @presenters[place].name }
+
+  @tell(edit mail, place, "\n{@map_page(place)}\nOrder: {order}.\n")
+}
+
+fn Contest.show_results(self, edit mail: Mail, place: Size, outcome: Outcome) {
+  claim before Sky.seen_by(_, jacket) { jacket == @presenters[place].jacket }
+  claim before Mail.tell(_, to, _) { to == @presenters[place].name }
+
+  @tell(edit mail, place, "\n{@results_page(place, outcome)}\n")
 }
 
 // Gives the turn to the next presenter who's still here.
@@ -248,7 +273,8 @@ fn Contest.finish_round_if_locked(edit self, edit mail: Mail) {
   for place, standing in @round_standings(outcome) { @presenters[place].total.add(standing) }
 
   @restart_clock()
-  @tell_each(edit mail, place => "\n{@results_page(place, outcome)}\n")
+  for place in 0..@presenters.size { @show_results(edit mail, place, outcome) }
+
   if @is_over() {
     @tell_all(edit mail, standings.final_page(@presenters.map(presenter => presenter.total)))
   } else {
@@ -306,10 +332,12 @@ fn Contest.map_page(self, place: Size) -> Text {
   "=== ROUND {@round_number} OF {@presenters.size} ===\n{chart.before(view)}"
 }
 
-fn Contest.announcements(self) -> Text {
+fn Contest.announcements(self) -> Text { announcements_table(@presenters, @round.announcements()) }
+
+fn announcements_table(presenters: [Presenter], announced: [Forecast?]) -> Text {
   var text = board.row("Announced", board.towns())
-  for place, forecast in @round.announcements() {
-    text.add("\n{board.row(@presenters[place].label(), board.percents(forecast))}")
+  for place, forecast in announced {
+    text.add("\n{board.row(presenters[place].label(), board.percents(forecast))}")
   }
 
   text
@@ -352,7 +380,9 @@ fn Contest.place_of(self, name: Str) -> Size {
 fn Contest.tell_all(self, edit mail: Mail, text: Str) { @tell_each(edit mail, _ => text) }
 
 fn Contest.tell_each(self, edit mail: Mail, text_for: fn(Size) -> Text) {
-  for place, presenter in @presenters {
-    if presenter.is_present { mail.tell(presenter.name, text_for(place)) }
-  }
+  for place in 0..@presenters.size { @tell(edit mail, place, text_for(place)) }
+}
+
+fn Contest.tell(self, edit mail: Mail, place: Size, text: Str) {
+  if @presenters[place].is_present { mail.tell(@presenters[place].name, text) }
 }

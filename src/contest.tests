@@ -1,5 +1,3 @@
-import ./sky { Sky }
-
 const cast: List<Text> = ["ann", "bob", "cat"]
 
 // All that this presenter has been sent.

@@ -6,9 +6,10 @@ import cli
 import net
 import tasks
 import server/listener
-import ./contest
+import ./contest { Contest }
+import ./round { Round }
 import ./seed { Seed }
-import ./sky
+import ./sky { Sky }
 import ./state { Shared }
 import ./studio { Settings }
 import ./talk
@@ -22,8 +23,14 @@ data Options is cli.Cli {
   time_limit: TimeLimit = 3m,  // how long players have for each step
 }
 
-// The storms move in one place only, where the dice are proved to be fresh.
-claim never uses sky.Sky.move_storms except [contest.Contest.finish_round_if_locked]
+// These are all of the ways to learn about storms. Each is confined to the functions whose claims
+// say who is told, so that no other message can depend on a storm. See secrecy.stet.
+claim never uses Sky.seen_by except [Contest.look, Contest.show_map, Contest.show_results]
+claim never uses Sky.true_odds except [Round.move_weather]
+claim never uses Sky.move_storms except [Round.move_weather]
+claim never uses Round.move_weather except [Contest.finish_round_if_locked]
+claim never uses Sky.new except [Seed.deal]
+claim never uses Seed.deal except [Contest.start, Contest.next_round]
 
 // The exit code is 2 for a bad option, and 1 for any other failure.
 fn main() {

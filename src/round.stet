@@ -41,6 +41,8 @@ pub spec fn Round.whole_sky(self) -> Sky { @sky }
 
 pub spec fn Round.all_cards(self) -> [Card] { @cards }
 
+pub spec fn Round.turns(self) -> Int { @turns_taken }
+
 pub spec fn Round.moved_weather(self) -> Weather? { @weather }
 
 pub fn Round.new(take sky: Sky, presenter_count: Size) -> Round {
@@ -56,6 +58,9 @@ pub fn Round.view(self, jacket: Color) -> View {
 
 // Whose turn it is, or none once all of the turns have been taken.
 pub fn Round.speaker(self) -> Size? {
+  claim (result is none) == (@turns_taken == @cards.size)
+  claim if result is some(place) { place == @turns_taken }
+
   if @turns_taken < @cards.size { @turns_taken } else { none }
 }
 

@@ -59,6 +59,21 @@ pub fn Sky.seen_by(self, jacket: Color) -> View {
   }
 }
 
+// Two maps that are the same but for their storms of this color.
+pub spec fn Sky.differs_only_in(self, color: Color, other: Sky) -> Bool {
+  @wind == other.wind
+    and @towns == other.towns
+    and @storms.filter(storm => storm.color != color)
+      == other.storms.filter(storm => storm.color != color)
+}
+
+// A view doesn't give its hidden storms away, even by a count or an order.
+pub proof fn views_keep_secrets(a: Sky, b: Sky, jacket: Color) {
+  require a.differs_only_in(jacket, b)
+
+  claim a.seen_by(jacket) == b.seen_by(jacket)
+}
+
 // The storms' colors are dealt in turn from `jackets`, so that everyone misses some.
 pub fn Sky.new(seed: u64, round_number: Int, jackets: [Color]) -> Sky {
   require not jackets.is_empty()
