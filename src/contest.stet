@@ -39,6 +39,18 @@ pub type Contest {
   claim every method {
     is_same_round(old self, self) or is_next_round(old self, self)
   }
+  // Nobody can buy time: the clock restarts only when the contest has moved on. The three helpers
+  // are each part of a step, and their callers answer for the whole of it.
+  claim every method except [restart_clock, call_speaker, open_round] {
+    @time_limit == old @time_limit and (@deadline == old @deadline or has_moved_on(old self, self))
+  }
+
+// A turn has been taken, the weather has moved or a round has begun.
+spec fn has_moved_on(was: Contest, now: Contest) -> Bool {
+  now.round.turns() > was.round.turns()
+    or (was.outcome is none and now.outcome is not none)
+    or now.round_number > was.round_number
+}
 
 // Within a round, what's settled stays settled, and a total changes only as the weather moves, by
 // what that presenter's own card earns.
@@ -194,13 +206,23 @@ pub fn Contest.is_overdue(self) -> Bool { Clock.monotonic() >= @deadline }
 
 // If the time is up, goes on without whoever is being waited for.
 pub fn Contest.enforce_deadline(edit self, edit mail: Mail) {
+  claim any Clock.monotonic() returned now {
+    if now >= old @deadline { has_moved_on(old self, self) } else { identical(self, old self) }
+  }
+
   if not @is_overdue() { return }
   @tell_all(edit mail, "Time's up.")
   if @round.speaker() is some(speaker) {
     @pass_turn(edit mail, speaker)
     @call_speaker(edit mail)
   } else if @outcome is none {
-    for place in 0..@presenters.size { @let_announcement_stand(place) }
+    for place in 0..@presenters.size {
+      invariant keeps_its_word(old @round, @round) and @round.speaker() is none
+      invariant every done in 0..place { @round.all_cards()[done].is_locked }
+
+      @let_announcement_stand(place)
+    }
+
     @finish_round_if_locked(edit mail)
   } else {
     @next_round(edit mail)
@@ -232,6 +254,8 @@ fn Contest.show_results(self, edit mail: Mail, place: Size, outcome: Outcome) {
 
 // Gives the turn to the next presenter who's still here.
 fn Contest.call_speaker(edit self, edit mail: Mail) {
+  claim if @round.speaker() is some(place) { @presenters[place].is_present }
+
   while @round.speaker() is some(place) and not @presenters[place].is_present {
     @pass_turn(edit mail, place)
   }
@@ -257,6 +281,15 @@ fn Contest.let_announcement_stand(edit self, place: Size) {
 // Nobody waits for a presenter who has left.
 fn Contest.finish_round_if_locked(edit self, edit mail: Mail) {
   claim is_same_round(old self, self)
+  claim @time_limit == old @time_limit
+    and (@deadline == old @deadline or has_moved_on(old self, self))
+
+  // Once everyone who's still here has locked in, nobody else is waited for.
+  claim if (old @round).speaker() is none and every place, presenter in old @presenters {
+    not presenter.is_present or (old @round).all_cards()[place].is_locked
+  } {
+    @outcome is not none
+  }
 
   // The dice are drawn afresh, so knowing the map's seed doesn't tell anyone the weather.
   claim before Round.move_weather(_, dice) {
@@ -264,6 +297,13 @@ fn Contest.finish_round_if_locked(edit self, edit mail: Mail) {
   }
 
   for place in 0..@presenters.size {
+    invariant keeps_its_word(old @round, @round) and @round.turns() == (old @round).turns()
+    invariant if @round.speaker() is none {
+      every done in 0..place {
+        @presenters[done].is_present or @round.all_cards()[done].is_locked
+      }
+    }
+
     if not @presenters[place].is_present { @let_announcement_stand(place) }
   }
 
