@@ -1,6 +1,6 @@
 // These tests run the real main on a simulated network and clock.
 import tasks
-import server/scenarios { checkpoint, close, send_sigterm, wait, write_bytes }
+import server/scenarios { checkpoint, close, send_sigterm, wait, write_bytes, write_bytes_until }
 
 import ./chart
 import ./sky { Color, Sky }
@@ -337,5 +337,42 @@ test "each step ends at its own deadline, and no sooner" {
 
     wait(181s)
     expect receive("ann").starts_with("Time's up.\n\n=== ROUND 2 OF 3 ===")
+  })
+}
+
+test "--time-limit sets the time for a turn, for the revisions and for the results" {
+  seconds = each(2, 90, 300)
+  limit = Duration.from_seconds(seconds)
+  with_flags(["--time-limit", "{seconds}s"], () => {
+    for name in cast { _ = join(name) }
+    expect send("ann", "start").ends_with("[{seconds}s]\n")
+    for next_step in [
+      "bob is on air", "cat is on air", "IN PRIVATE", "THE STORMS MOVE", "ROUND 2",
+    ] {
+      began = checkpoint().at
+      heard = write_bytes_until("ann", "", limit * 2, reply => reply.bytes().contains(next_step))
+      expect heard.bytes().starts_with("Time's up.\n") and heard.bytes().contains(next_step)
+
+      // The server looks for overdue studios once a second, and a reply takes a moment to settle.
+      expect -200 <= checkpoint().at - began - limit.ms() <= 1000
+    }
+  })
+}
+
+test "a time limit of under a second is refused" {
+  scenarios.run(main, autostart: false, () => {
+    ran = scenarios.run_command("--listen 127.0.0.1:8090 --time-limit {each("0s", "999ms")}")
+    expect ran.exit_code == 2 and ran.stderr.contains("has to be at least a second")
+  })
+}
+
+test "without --seed, each contest has new maps" {
+  with_flags([], () => {
+    first = start_contest()
+    for name in cast { _ = send(name, "quit") }
+    for name in cast { close(name) }
+    second = start_contest()
+    expect first[0].contains("ROUND 1 OF 3") and second[0].contains("ROUND 1 OF 3")
+    expect first[0] != second[0]
   })
 }
