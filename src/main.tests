@@ -83,6 +83,75 @@ test "a quiet visitor is dropped, and a quiet player isn't" {
   })
 }
 
+test "a line may be 256 bytes long, and no longer" {
+  with_server(() => {
+    _ = receive("ann")
+    expect send("ann", "help".pad_end(256) + each("", "\r")).starts_with("join NAME")
+    expect send("ann", "help".pad_end(257)) == "Sorry: That line is too long.\n"
+  })
+}
+
+test "a player who goes quiet partway through a line loses their seat after ten minutes" {
+  with_server(() => {
+    _ = join("ann")
+    _ = join("bob")
+    _ = write_bytes("ann", "hel", 200ms)
+    wait(590s)
+    expect receive("bob") == ""
+    wait(20s)
+    expect receive("bob").starts_with("ann has left.")
+  })
+}
+
+// Has visitors walk in on ann and leave again, and returns the news that this makes for her.
+fn make_news(visits: Int) -> Text {
+  var news = ""
+  for visit in 0..visits {
+    name = "visitor{visit.zero_pad(5)}"
+    expect write_bytes(name, "join {name}\nquit\n", 1s).is_closed()
+    close(name)
+    news.add("{name} walks in. In the studio: ann, {name}.\nWaiting for 1 more presenter.\n")
+    news.add("{name} has left. In the studio: ann.\nWaiting for 2 more presenters.\n")
+  }
+
+  news
+}
+
+// The network holds 64 KB for a player who isn't reading, and their outbox holds as much again.
+test "a player who falls behind gets all of the news when they catch up" {
+  with_server(() => {
+    _ = join("ann")
+    news = make_news(700)
+    expect 100_000 < news.size < 128 << 10
+    expect receive("ann") == news
+    expect send("ann", "look").starts_with("In the studio: ann.")
+  })
+}
+
+test "a player whose outbox overflows is told so, disconnected, and loses their seat" {
+  with_server(() => {
+    _ = join("ann")
+    news = make_news(1000)
+    last = write_bytes("ann", "", 1s)
+    heard = last.bytes().utf8_lossy()
+    goodbye = "\nYou fell too far behind. Goodbye.\n"
+    expect last.is_closed() and heard.ends_with(goodbye)
+    expect news.starts_with(heard.trim_suffix(goodbye))
+    expect send("twin", "join ann").contains("ann walks in. In the studio: ann.")
+  })
+}
+
+test "a player who reads nothing for a minute while the server waits to send loses their seat" {
+  with_server(() => {
+    _ = join("ann")
+    _ = make_news(500)
+    wait(50s)
+    expect send("twin", "join ann").ends_with("already has that name.\n")
+    wait(15s)
+    expect send("twin", "join ann").starts_with("ann walks in. In the studio: ann.")
+  })
+}
+
 test "a shutdown says goodbye, and doesn't wait for the players" {
   with_server(() => {
     _ = join("ann")
