@@ -1,5 +1,8 @@
+import random { Rng }
 import tasks
 import ./command { Refusal }
+import ./model { Model, limit_seconds }
+import ./scoring { Forecast }
 import ./sky { Color }
 
 type Player = Int where 0 <= it < 6
@@ -76,4 +79,70 @@ test "a move that just beats the deadline doesn't cost the next presenter their 
   var later = Mail {}
   studio.enforce_deadline(edit later)
   expect later.letters.is_empty()
+}
+
+// Gives every round the same dice, so that the model knows the weather.
+data LoadedDice { seed: u64 }
+
+LoadedDice is Random {
+  forward below
+
+  fn bytes(self, count: Int) -> List<u8> { List.filled_by(count, i => @seed.le_bytes()[i % 8]) }
+}
+
+// Makes 600 random moves in a studio and in the model, and compares what everyone is sent after
+// each. Returns the number of contests that somebody saw to the end.
+fn play_beside_model(seed: u64, luck: u64) -> Int {
+  var studio = Studio(Settings { seed: Seed(seed), time_limit: 1s * limit_seconds })
+  var model = Model(seed, luck), rng = random.new(luck), finished = 0
+  with Random = LoadedDice { seed: luck } {
+    for _ in 0..600 {
+      var mail = Mail {}
+      make_random_move(edit studio, edit mail, edit model, edit rng)
+
+      var heard = Map<Text, Text>()
+      for letter in mail.letters { heard.get_or_insert(letter.to, "").add(letter.text) }
+      expect heard == replace(edit model.heard, Map())
+      if heard.any((_, text) => text.contains("FINAL STANDINGS")) { finished += 1 }
+    }
+  }
+
+  finished
+}
+
+fn make_random_move(edit studio: Studio, edit mail: Mail, edit model: Model, edit rng: Rng) {
+  // Half of the moves are by someone who's being waited for, or a contest would seldom get far.
+  anyone = "p{rng.below(7)}"
+  name = if rng.chance(0.5) { rng.choice(model.awaited()) else anyone } else { anyone }
+  roll = rng.below(100)
+  if roll < 6 {
+    seconds = [1, limit_seconds - 1, limit_seconds][roll % 3]
+    _ = tasks.sleep(1s * seconds)
+    if studio.is_overdue() or rng.chance(0.5) { studio.enforce_deadline(edit mail) }
+    model.wait(seconds)
+  } else if not model.names.has(name) {
+    expect is_accepted(() => studio.join(edit mail, name)) == model.join(name)
+  } else if roll < 7 {
+    studio.leave(edit mail, name)
+    model.leave(name)
+  } else {
+    var chances: Forecast = [0; 4]
+    for edit chance in chances { chance = rng.between(0, 100) }
+    actions: [Action; 6] = [:start, :look, :forecast(chances), :revise(chances), :keep, :next]
+    action = actions[rng.below(6)]
+    expect is_accepted(() => studio.act(edit mail, name, action)) == model.act(name, action)
+  }
+}
+
+fn is_accepted(command: fn() fails Refusal) -> Bool {
+  command() catch _ { return false }
+  true
+}
+
+test "every player is sent just what the plain model says" (seed: u64, luck: u64) {
+  _ = play_beside_model(seed, luck)
+}
+
+test "the random moves reach the end of many contests" {
+  expect List.filled_by(20, i => play_beside_model(7, u64(i))).sum() >= 20
 }

@@ -1,0 +1,286 @@
+// A plain version of a studio, written from SPEC.md and NOTES.md. It says word for word what each
+// player is sent, so a message that gives away anything more fails the comparison in studio.tests.
+// It borrows the maps, the tables' layout and the verdicts, which have tests of their own.
+import random
+import ./board
+import ./chart
+import ./command { Action }
+import ./review
+import ./round { Card }
+import ./scoring { Forecast }
+import ./sky { Color, Sky, Weather }
+import ./standings { Standing }
+
+data Entrant {
+  name: Text,
+  jacket: Color,
+  total: Standing,
+  card: Card = Card {},
+  earned: Standing = Standing { name: "" },
+  is_ready: Bool = false,
+}
+
+fn Entrant.label(self) -> Text { "{@name} ({@jacket.name})" }
+
+pub const limit_seconds = 60
+
+pub type Model {
+  seed: u64,
+  dice: u64,  // the seed of every round's dice
+  pub readonly names: List<Text> = [],
+  cast: List<Entrant> = [],  // in speaking order, and empty between contests
+  round: Int = 0,
+  turns: Int = 0,
+  weather: Weather? = none,
+  seconds_left: Int = 0,
+  pub heard: Map<Text, Text> = Map(),
+}
+
+pub fn Model.new(seed: u64, dice: u64) -> Model { Model { seed, dice } }
+
+// This and `act` return false for a command that has to be refused.
+pub fn Model.join(edit self, name: Str) -> Bool {
+  if not @cast.is_empty() or @names.has(name) or @names.size == 6 { return false }
+  @names.push(name)
+  @tell_all("{name} walks in. {@roll_call()}")
+  true
+}
+
+pub fn Model.act(edit self, name: Str, action: Action) -> Bool {
+  if @cast.is_empty() { return @act_off_air(name, action) }
+  me = @cast.find_where(entrant => entrant.name == name) else panic("they're in the contest")
+  card = @cast[me].card
+  may_lock = @turns == @cast.size and not card.is_locked
+  match action {
+    :look => {
+      page = if @weather is none { "{@map(me)}\n\n{@announced()}" } else { @results(me) }
+      @tell(name, "{page}\n\n{@prompt(me)}")
+    }
+    :forecast(chances) if me == @turns => {
+      @cast[me].card.announced = chances
+      @tell_all("{@cast[me].label()} says: {spelled_out(chances)}.")
+      @turns += 1
+      @begin_step()
+    }
+    :revise(chances) if may_lock => @lock(me, chances)
+    :keep if may_lock and card.announced is some(chances) => @lock(me, chances)
+    :next if @weather is not none and not @cast[me].is_ready => {
+      @cast[me].is_ready = true
+      @tell_all("{name} is ready.")
+      @go_on_if_nobody_is_awaited()
+    }
+    else => return false
+  }
+
+  true
+}
+
+pub fn Model.leave(edit self, name: Str) {
+  @names.retain(other => other != name)
+  if @cast.is_empty() { return @tell_all("{name} has left. {@roll_call()}") }
+  @tell_all("{name} has left.")
+  @go_on_if_nobody_is_awaited()
+}
+
+pub fn Model.wait(edit self, seconds: Int) {
+  @seconds_left -= seconds
+  if @cast.is_empty() or @seconds_left > 0 { return }
+  @tell_all("Time's up.")
+  @go_on()
+}
+
+fn Model.act_off_air(edit self, name: Str, action: Action) -> Bool {
+  if action is :look {
+    @tell(name, @roll_call())
+    return true
+  }
+
+  if action is not :start or @names.size < 3 { return false }
+  @tell_all("{name} starts the contest.")
+  for i, each_name in copy @names {
+    @cast.push(Entrant {
+      name: each_name,
+      jacket: Color.all[i],
+      total: Standing { name: each_name },
+    })
+  }
+
+  @open_round(1)
+  true
+}
+
+fn Model.lock(edit self, me: Int, chances: Forecast) {
+  @cast[me].card = Card { ..@cast[me].card, final: chances, is_locked: true }
+  locker = @cast[me].name
+  for name in copy @names {
+    @tell(
+      name,
+      if name == locker { "Locked: {spelled_out(chances)}." } else { "{locker} has locked in." },
+    )
+  }
+
+  @go_on_if_nobody_is_awaited()
+}
+
+// Who is still here, and has something to do in this step.
+pub fn Model.awaited(self) -> List<Text> {
+  owing = if @turns < @cast.size {
+    copy @cast[@turns..@turns + 1]
+  } else if @weather is none {
+    @cast.filter(entrant => not entrant.card.is_locked)
+  } else {
+    @cast.filter(entrant => not entrant.is_ready)
+  }
+
+  owing.map(entrant => entrant.name).filter(name => @names.has(name))
+}
+
+fn Model.go_on_if_nobody_is_awaited(edit self) {
+  if @awaited().is_empty() { @go_on() }
+}
+
+fn Model.go_on(edit self) {
+  if @turns < @cast.size {
+    @tell_all("Dead air: {@cast[@turns].name} gives no forecast.")
+    @turns += 1
+    @begin_step()
+  } else if @weather is none {
+    @score_round()
+  } else {
+    @cast = @cast[1..] + @cast[..1]
+    @open_round(@round + 1)
+  }
+}
+
+fn Model.open_round(edit self, number: Int) {
+  @round = number
+  @turns = 0
+  @weather = none
+  @cast = @cast.map(was => Entrant { name: was.name, jacket: was.jacket, total: was.total })
+  var order = ""
+  for i, entrant in @cast {
+    order.add("{if i == 0 { "" } else if i == 3 { ",\n       " } else { ", " }}{entrant.label()}")
+  }
+
+  for i in 0..@cast.size { @tell(copy @cast[i].name, "\n{@map(i)}\nOrder: {order}.\n") }
+  @begin_step()
+}
+
+fn Model.begin_step(edit self) {
+  if @turns < @cast.size and @awaited().is_empty() { return @go_on() }
+  if @turns == @cast.size and @weather is none { @tell_all("\n{@announced()}\n") }
+  @seconds_left = limit_seconds
+  for i in 0..@cast.size { @tell(copy @cast[i].name, @prompt(i)) }
+}
+
+fn Model.score_round(edit self) {
+  var dice = random.new(@dice)
+  weather = @sky().move_storms(edit dice)
+  odds = @sky().true_odds()
+  for edit entrant in @cast {
+    if not entrant.card.is_locked {
+      entrant.card = Card { ..entrant.card, final: entrant.card.announced, is_locked: true }
+    }
+
+    card = entrant.card
+    entrant.earned = Standing {
+      name: entrant.name,
+      points: points(card.announced, weather) + 3 * points(card.final, weather),
+      learning: review.learning(card, odds),
+      overconfident: review.overconfident_calls(card, odds),
+    }
+
+    entrant.total.points += entrant.earned.points
+    entrant.total.learning += entrant.earned.learning
+    entrant.total.overconfident += entrant.earned.overconfident
+  }
+
+  @weather = weather
+  for i in 0..@cast.size { @tell(copy @cast[i].name, "\n{@results(i)}\n") }
+  if @round < @cast.size { return @begin_step() }
+  @tell_all(standings.final_page(@cast.map(entrant => entrant.total)))
+  @cast = []
+  @tell_all("\n{@roll_call()}")
+}
+
+fn points(forecast: Forecast?, weather: Weather) -> Int {
+  var total = 0
+  for town, chance in forecast else return 0 {
+    total += 10_000 - (chance - if weather.rainfall[town] { 100 } else { 0 }).pow(2)
+  }
+
+  total
+}
+
+fn Model.sky(self) -> Sky { Sky(@seed, @round, Color.all[..@cast.size]) }
+
+fn Model.map(self, me: Int) -> Text {
+  "=== ROUND {@round} OF {@cast.size} ===\n{chart.before(@sky().seen_by(@cast[me].jacket))}"
+}
+
+fn Model.announced(self) -> Text {
+  rows = @cast[..@turns].map(
+    entrant => board.row(entrant.label(), board.percents(entrant.card.announced))
+  )
+  board.row("Announced", board.towns()) + rows.map(row => "\n{row}").join("")
+}
+
+fn Model.results(self, me: Int) -> Text {
+  weather = @weather else panic("the storms have moved")
+  var lines: List<Text> = [
+    "=== THE STORMS MOVE ===",
+    chart.after(weather.sky.seen_by(@cast[me].jacket)),
+    "",
+    board.row("Announced>final", ["Ashby", "Corfe", "Dover", "Elgin", "Points", "Total"]),
+    board.row("The weather", board.weather(weather.rainfall)),
+    board.row("The true odds", board.percents(@sky().true_odds())),
+  ]
+  for entrant in @cast {
+    sums: List<Text> = [entrant.earned.points.with_commas(), entrant.total.points.with_commas()]
+    lines.push(board.row(entrant.label(), board.changes(entrant.card) + sums))
+  }
+
+  "{lines.join("\n")}\n\n{standings.round_verdicts(@cast.map(entrant => entrant.earned))}"
+}
+
+fn Model.prompt(self, me: Int) -> Text {
+  clock = "[{@seconds_left}s]"
+  entrant = @cast[me]
+  if me == @turns {
+    "YOUR TURN. Type 'forecast A C D E', each town's % chance of rain. {clock}"
+  } else if @turns < @cast.size {
+    "{@cast[@turns].name} is on air."
+  } else if entrant.is_ready {
+    "You're ready, and others are still reading."
+  } else if @weather is not none {
+    "Type 'next' when you're ready for round {@round + 1}. {clock}"
+  } else if entrant.card.is_locked {
+    "You've locked in, and others are still thinking."
+  } else if entrant.card.announced is none {
+    "IN PRIVATE: Type 'revise A C D E'. {clock}"
+  } else {
+    "IN PRIVATE: Type 'revise A C D E' to change your chances, or 'keep'. {clock}"
+  }
+}
+
+fn Model.roll_call(self) -> Text {
+  next_step = match @names.size {
+    1 => "Waiting for 2 more presenters."
+    2 => "Waiting for 1 more presenter."
+    else => "Anyone can type 'start' to begin."
+  }
+
+  "In the studio: {@names.join(", ")}.\n{next_step}"
+}
+
+fn spelled_out(chances: Forecast) -> Text {
+  "Ashby {chances[0]}%, Corfe {chances[1]}%, Dover {chances[2]}%, Elgin {chances[3]}%"
+}
+
+fn Model.tell(edit self, name: Str, text: Str) {
+  if @names.has(name) { @heard.get_or_insert(name, "").add("{text}\n") }
+}
+
+fn Model.tell_all(edit self, text: Str) {
+  for name in copy @names { @tell(name, text) }
+}
