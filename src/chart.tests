@@ -25,6 +25,39 @@ test "a map shows every color but the jacket's, before and after the storms move
   }
 }
 
+fn cell_at(chart: Str, x: Int, y: Int) -> Str { chart.lines()[y + 1][3 * x + 1..3 * x + 4] }
+
+test "each square shows what's on it, and nothing else" (seed: u64, jacket: Color) {
+  whole = Sky(seed, 1, Color.all)
+  var dice = random.new(seed)
+  (view, moved) = (whole.seen_by(jacket), whole.move_storms(edit dice).sky.seen_by(jacket))
+  (studied, shown) = (before(view), after(moved))
+  for storm in view.storms {
+    expect cell_at(studied, storm.at.x, storm.at.y) == "{storm.color.letter}{storm.strength} "
+  }
+
+  for y in 0..height {
+    for x in 0..width {
+      if view.towns.find(Square { x, y }) is some(town) {
+        expect cell_at(studied, x, y) == ["[A]", "[C]", "[D]", "[E]"][town]
+        expect cell_at(shown, x, y) == cell_at(studied, x, y)
+        continue
+      }
+
+      expect (cell_at(studied, x, y) == " . ")
+        == view.storms.all(storm => storm.at != Square { x, y })
+      near =
+        moved.storms.filter(storm => (storm.at.x - x).abs() <= 1 and (storm.at.y - y).abs() <= 1)
+      here = near.filter(storm => storm.at == Square { x, y })
+      if here.is_empty() {
+        expect cell_at(shown, x, y) == if near.is_empty() { " . " } else { "///" }
+      } else {
+        expect here.any(storm => cell_at(shown, x, y) == "/{storm.color.letter}/")
+      }
+    }
+  }
+}
+
 test "a seeded map is drawn square by square" {
   whole = Sky(7, 1, Color.all[..3])
   var dice = random.new(1)

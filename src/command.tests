@@ -21,3 +21,15 @@ test "a forecast is four whole percentages" {
   last = each("", "4 5", "101", "-1", "+1", "0.5", "50.0", "1e1", "%", "5%%", "x", "9".repeat(30))
   expect parse("forecast 1 2 3 {last}") fails Refusal { .. }
 }
+
+test "every whole percentage is read as it was typed" (others: Forecast) {
+  for town in 0..4 {
+    for chance in 0..=100 {
+      var chances = copy others
+      chances[town] = chance
+      typed = chances.map(percent => "{percent}").join(" ")
+      expect parse("forecast {typed}") == :act(:forecast(chances))
+      expect parse("revise {typed}") == :act(:revise(chances))
+    }
+  }
+}

@@ -307,6 +307,26 @@ test "presenters who revise at once are each locked once, and the weather moves 
   })
 }
 
+test "two studios whose players have the same names play at once, and hear only their own" {
+  with_server(() => {
+    heard = simulate(only: [], () => {
+      tasks.map([11, 22], chance => {
+        var text = ""
+        for line in ["join NAME s{chance}", "start", "forecast {chance} 0 0 0", "keep"] {
+          for name in cast { text.add(send("{name}{chance}", line.replace("NAME", name))) }
+        }
+
+        text + receive("ann{chance}") + receive("bob{chance}")
+      })
+    })
+
+    for (text, own, other) in [(heard[0], 11, 22), (heard[1], 22, 11)] {
+      expect text.count("THE STORMS MOVE") == 3 and text.count("says: Ashby {own}%") == 9
+      expect not text.contains("Ashby {other}%") and not text.contains("{other}>{other}")
+    }
+  })
+}
+
 test "a presenter who leaves isn't waited for, and their announcement stands" {
   with_server(() => {
     _ = start_contest()
