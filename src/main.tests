@@ -455,13 +455,26 @@ test "a time limit of under a second is refused" {
   })
 }
 
-test "without --seed, each contest has new maps" {
-  with_flags([], () => {
-    first = start_contest()
-    for name in cast { _ = send(name, "quit") }
-    for name in cast { close(name) }
-    second = start_contest()
-    expect first[0].contains("ROUND 1 OF 3") and second[0].contains("ROUND 1 OF 3")
-    expect first[0] != second[0]
+test "without --seed, each contest has new maps, even in the same studio" {
+  with_flags(["--time-limit", "5s"], () => {
+    first = start_contest()[0]
+    wait(2m)
+    expect receive("ann").contains("FINAL STANDINGS")
+    second = send("ann", "start")
+    expect first.contains("ROUND 1 OF 3") and second.contains("ROUND 1 OF 3")
+    expect first != second
+  })
+}
+
+test "studios whose time is up at once all go on at once" {
+  with_server(() => {
+    for studio in 0..5 {
+      for name in cast { _ = send("{name}{studio}", "join {name} s{studio}") }
+    }
+
+    _ = simulate(only: [], () => tasks.map_index(5, studio => send("ann{studio}", "start")))
+    wait(181s)
+    heard = tasks.map_index(5, studio => receive("ann{studio}"))
+    expect heard.all(text => text.starts_with("Time's up.\nDead air: ann"))
   })
 }

@@ -7,7 +7,14 @@ pub type Seed { number: u64 }
 
 pub fn Seed.new(number: u64) -> Seed { Seed { number } }
 
-pub fn Seed.random() -> Seed { Seed(Random.bytes(8).load_le64(0)) }
+pub fn Seed.random() -> Seed {
+  // With fewer than all 64 bits, a player could try every seed against their own map.
+  claim any Random.bytes(count) returned drawn {
+    count == 8 and result.number == drawn.load_le64(0)
+  }
+
+  Seed(Random.bytes(8).load_le64(0))
+}
 
 pub fn Seed.deal(self, round_number: Int, presenter_count: Size) -> Round {
   Round(Sky(@number, round_number, Color.all[..presenter_count]), presenter_count)
