@@ -120,6 +120,15 @@ pub fn Round.move_weather(edit self, edit dice: Rng) -> Outcome? {
     == (old @weather is none and every card in old @cards { card.is_locked })
   claim if result is some(outcome) { outcome.cards == old @cards and @weather == outcome.weather }
 
+  // The weather comes from the map and the dice alone, so no forecast can sway it.
+  claim before Sky.move_storms(map, rolled) {
+    map == old @sky and identical(rolled, old dice) and not Sky.move_storms called
+  }
+
+  claim if result is some(outcome) {
+    any Sky.move_storms returned moved { outcome.weather == moved }
+  }
+
   if @weather is not none or @cards.any(card => not card.is_locked) { return none }
   weather = @sky.move_storms(edit dice)
   @weather = weather
