@@ -167,6 +167,10 @@ pub fn Contest.lock(edit self, edit mail: Mail, name: Str, revision: Forecast?) 
 
 // This presenter has finished reading the results.
 pub fn Contest.get_ready(edit self, edit mail: Mail, name: Str) {
+  claim succeeds
+    == (old @outcome is not none and not (old @presenters)[(old self).place_of(name)].is_ready)
+  claim if fails { identical(self, old self) and identical(mail, old mail) }
+
   place = @place_of(name)
   if @outcome is none or @presenters[place].is_ready { fail refusal("Not now. {@prompt(place)}") }
   @presenters[place].is_ready = true
