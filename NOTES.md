@@ -4,6 +4,7 @@
 - **Is the announced forecast scored too?** The spec only speaks of the final chance. If the announcement were free, lying to colleagues would cost nothing, so it's scored by the same honest rule, at a third of the final's weight.
 - **Does "better on average" mean points, or the chance of coming first?** It's taken to mean points. Someone who trails in the last round can still gamble for first place, at a cost in expected points, as in any ranked contest.
 - **May a presenter see their own color once the round is over?** "Never" is taken at its word, so the map of the moved storms leaves it out too. The results do give each town's weather and true odds, which count every storm.
+- **Must the map of the moved storms show each one's letter?** Rule 2 says that a map "shows everything else", and the map that's studied does. But a square holds one thing, so a storm that ends up on a town, under another storm or off the edge shows only by the rain around it. That's left as it is, since the forecasts have locked by then.
 
 ## Rules that must always hold
 1. I never earn more on average by giving a final chance other than the one I believe.

@@ -34,12 +34,20 @@ A chance earns 10,000 points less the square of its miss, so 70% earns 9,100 if 
 `--time-limit 90s` sets the time for each step, which is otherwise three minutes. `--seed 7` gives every contest the same maps, in place of new and secret ones. There are no accounts, and nothing is saved.
 
 ## What's proved
-- **Honest odds earn the most.** Whatever you believe, even if it isn't a whole percentage, a chance that's nearer to it earns more on average. That holds for each town, announced or final, whatever your other chances are. Giving no forecast never earns more. Paying each player for their own forecasts is only tested.
-- **A presenter's view of the map has no storm in their jacket's color,** and has all of the others. Drawing that view, and sending it to the right player, are only tested.
-- **A round takes announcements one at a time, in order, and then one revision each.** An announcement or a locked forecast never changes, and the round's weather moves once, after every forecast is locked. Matching a player to their place in the order is only tested.
-- **A round gives out no revision before its weather moves.** Its map, its announcements and whose move it is don't depend on what a revision says. That the messages to other players don't either is only tested.
+The proofs are about a contest, from the name and forecast that it's given to the messages that it writes. Reading commands, seating players, and carrying each message to its player's connection are only tested.
+
+- **Honest odds earn the most.** Whatever you believe, even if it isn't a whole percentage, a chance that's nearer to it earns more on average. That holds for each town, announced or final, whatever your other chances are. Giving no forecast never earns more.
+- **You're paid for your own forecasts, by that rule.** What you announce or lock in goes on your own card. Your total starts at 0, and changes only as the weather moves, by what that card earns. Printing the points and ranking them are only tested.
+- **A presenter's view of the map has no storm in their jacket's color,** and has all of the others. The opening map, `look` and the results each use their reader's own view, and are addressed to nobody else. Drawing the view is only tested.
+- **Before the weather moves, the opening map and `look` give away no secret.** Each is the same, to the letter, whatever the seed, the storms hidden from its reader and anyone's revision are. The compiler checks that no other message calls a function that reads the storms. src/main.stet lists those functions, so a new one has to be added there. How long a reply takes isn't covered.
+- **A round takes announcements one at a time, in order, and then one revision each.** A move in your turn is always accepted, and any other is refused and changes nothing. An announcement or a locked forecast never changes, and the weather moves once, after every forecast is locked. That you hear the earlier forecasts is only tested.
+- **A round gives out no revision before its weather moves.** Until then, when you lock in, the others are told only that you have.
+- **Each round has the map that the seed gives for its number, and fresh dice.** The weather comes from that map and those dice alone, so neither a forecast nor the seed can sway the dice. The compiler checks that once the seed has been read, no message can hold its number. That the rounds' maps differ, and that the storms move by the odds that players are told, are only tested.
+- **Nobody can buy time.** The clock restarts only when a turn has been taken, the weather has moved or a round has begun, and a contest that's found to be overdue always moves on. The time that a step is given, finding the overdue contests, and passing over those who have left are only tested.
 
 ## What's only tested or checked
-- A chance is checked to be a whole number from 0 to 100 as it's read.
-- Tests cover the map's layout, that it rains as often as the true odds say, the verdicts on overconfidence and learning, and that a contest ends whatever its players do.
-- src/main.tests runs the server on a simulated network, with players who act at once, go quiet or drop out. test/contests.py plays 120 contests at once against the built server, and works out the odds and points for itself.
+- A chance is checked to be a whole number from 0 to 100 as it's read, and a name to be letters and digits. A contest checks on every move that its player is one of the presenters.
+- src/model.tests is a plain version of a studio. Over long runs of random moves, each player has to be sent exactly what it says, and the same commands have to be refused. It shares the real code's maps, table layout and verdicts, and doesn't have the words of a refusal.
+- Other tests cover each square of a map, that it rains as often as the true odds say, the verdicts on overconfidence and learning, and that a contest ends whatever its players do.
+- src/main.tests runs the server on a simulated network, with players who act at once, go quiet, stop reading or drop out. It covers the flags, and checks that with another seed, nothing that a presenter is sent before the weather moves is different but their own map.
+- test/contests.py plays 120 contests at once against the built server, and works out the odds and points for itself. test/full_server.py fills the server until it turns a player away.
