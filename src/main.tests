@@ -250,6 +250,23 @@ test "presenters announce in turn, and hear the earlier forecasts first" {
   })
 }
 
+// Has the server find all of these lines waiting at once, and returns what each of the cast is
+// sent.
+fn send_at_once(lines: [(Str, Str)]) -> List<Text> {
+  scenarios.main_host().pause(1s)
+  for (name, line) in lines { expect send(name, line) == "" }
+  wait(1s)
+  cast.map(name => receive(name))
+}
+
+test "a refusal doesn't tell me that it's my turn before I've heard the earlier forecast" {
+  with_server(() => {
+    _ = start_contest()
+    heard = send_at_once([("ann", "forecast 1 2 3 4"), ("bob", "keep")])[1]
+    expect heard.starts_with("ann (red) says:") and heard.contains("Sorry: Not now. YOUR TURN.")
+  })
+}
+
 test "the turn passes over presenters who have left" {
   with_server(() => {
     _ = start_contest()
