@@ -267,6 +267,51 @@ test "a refusal doesn't tell me that it's my turn before I've heard the earlier 
   })
 }
 
+type Line = forecast | revise | keep | look | help | typo | too_long | quit
+
+fn Line.typed(self) -> Text {
+  match self {
+    :forecast | :revise => "{@name} 1 2 3 4"
+    :too_long => "x".repeat(300)
+    else => @name
+  }
+}
+
+// Plays this many turns, and returns what each of the cast is then sent, less the time that's left.
+fn heard_after(turns: Int, play: fn() -> List<Text>) -> List<Text> {
+  var heard = List<Text>()
+  with_server(() => {
+    _ = start_contest()
+    for name in cast[..turns] { _ = send(name, "forecast 50 50 50 50") }
+    for name in cast { _ = receive(name) }
+    heard = play()
+  })
+
+  heard.map(text => text.lines().map(line => line.cut_text(". [").0).join("\n"))
+}
+
+fn send_one_by_one(lines: [(Str, Str)]) -> List<Text> {
+  var replies = Map<Text, Text>()
+  for (name, line) in lines { replies[name] = send(name, line) }
+  cast.map(name => {
+    reply = replies.get(name) else ""
+
+    // Listening after a goodbye would open a new connection.
+    if reply.ends_with("Goodbye.\n") { reply } else { reply + receive(name) }
+  })
+}
+
+test "two who type at once are sent just what they would be if one had gone first" {
+  turns = each(0..=3)
+  (first, second) = (each(Line.all).typed(), each(Line.all).typed())
+  lines = [("ann", first[..]), ("bob", second[..])]
+  in_turn = [
+    heard_after(turns, () => send_one_by_one(lines)),
+    heard_after(turns, () => send_one_by_one(lines.reversed())),
+  ]
+  expect in_turn.has(heard_after(turns, () => send_at_once(lines)))
+}
+
 test "the turn passes over presenters who have left" {
   with_server(() => {
     _ = start_contest()
