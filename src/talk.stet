@@ -5,7 +5,7 @@ import tasks
 import server/listener
 import ./command { Refusal, refusal }
 import ./manual
-import ./state { Seat, Shared }
+import ./state { Outbox, Seat, Shared }
 
 const max_line_size = 256
 
@@ -29,28 +29,41 @@ type Session { player: Player? = none, has_quit: Bool = false }
 
 pub fn handle_connection(edit connection: listener.Connection) {
   var session = Session {}
-  connection.send("{manual.welcome}\n")
-  while not session.has_quit {
-    if session.player is some(player) {
-      // A player may only listen. TCP keepalive drops a dead one.
-      connection.idle_timeout = forever
-      outbox = shared_state.change(Shared, (state, _) => state.take_outbox(player.seat))
-      connection.send(outbox.text)
-      if outbox.is_last { return }
-    }
-
-    connection.mark_idle()
-    line = session.read_line(edit connection) catch :too_long {
-      connection.skip_line()
-      connection.send("Sorry: That line is too long.\n")
-      continue
-    }
-
-    typed = (line else continue).utf8_lossy()
-    if typed.is_blank() { continue }
-    reply = session.run(typed) catch Refusal(refused) { "Sorry: {refused.reason}" }
+  var reply: Text? = manual.welcome
+  loop {
+    // News that came while a line was being read is older than the reply, so it goes first.
+    news = session.take_news()
+    connection.send(news.text)
+    if news.is_last { return }
     if reply is some(text) { connection.send("{text}\n") }
+    if session.has_quit { return }
+
+    // A player may only listen. TCP keepalive drops a dead one.
+    if session.player is not none { connection.idle_timeout = forever }
+    connection.mark_idle()
+    reply = session.answer_line(edit connection) catch Refusal(refused) {
+      "Sorry: {refused.reason}"
+    }
   }
+}
+
+// A player who has quit gives up their seat here, so that no news can come after the last of it.
+fn Session.take_news(edit self) -> Outbox {
+  player = @player else return Outbox {}
+  news = shared_state.change(Shared, (state, _) => state.take_outbox(player.seat))
+  if @has_quit { @player = none }
+  news
+}
+
+// Waits for a line or for news, and returns the reply if there is one.
+fn Session.answer_line(edit self, edit connection: listener.Connection) -> Text? {
+  line = @read_line(edit connection) catch :too_long {
+    connection.skip_line()
+    fail refusal("That line is too long.")
+  }
+
+  typed = (try line).utf8_lossy()
+  if typed.is_blank() { none } else { @run(typed) }
 }
 
 // Returns none if there's news to send before a whole line has arrived.
