@@ -312,6 +312,15 @@ test "two who type at once are sent just what they would be if one had gone firs
   expect in_turn.has(heard_after(turns, () => send_at_once(lines)))
 }
 
+test "a presenter who's partway through a line that's too long is still told when it's their turn" {
+  with_server(() => {
+    _ = start_contest()
+    _ = write_bytes("bob", "x".repeat(300), 200ms)
+    _ = send("ann", "forecast 1 2 3 4")
+    expect receive("bob").contains("YOUR TURN")
+  })
+}
+
 test "the turn passes over presenters who have left" {
   with_server(() => {
     _ = start_contest()
