@@ -95,11 +95,38 @@ test "a player who goes quiet partway through a line loses their seat after ten 
   with_server(() => {
     _ = join("ann")
     _ = join("bob")
-    _ = write_bytes("ann", "hel", 200ms)
+    _ = write_bytes("ann", "hel".pad_end(each(3, 256, 257, 512, 513)), 200ms)
     wait(590s)
     expect receive("bob") == ""
     wait(20s)
     expect receive("bob").starts_with("ann has left.")
+  })
+}
+
+type PieceSize = Int where 0 <= it <= 600
+
+test "news gets through at any point in a line, and the line gets one reply once it ends" (
+  sizes: [PieceSize; 3],
+  has_cr: Bool,
+) {
+  with_server(() => {
+    _ = join("ann")
+    for size in sizes {
+      expect write_bytes("ann", " ".repeat(size), 200ms).bytes() == ""
+      news = make_news(1)
+      expect receive("ann") == news
+    }
+
+    // However a long line is split, its end mustn't pass for a command.
+    reply = send("ann", if has_cr { "look\r" } else { "look" })
+    expect reply
+      == if sizes.sum() + "look".size > 256 {
+        "Sorry: That line is too long.\n"
+      } else {
+        "In the studio: ann.\nWaiting for 2 more presenters.\n"
+      }
+
+    expect send("ann", "look").starts_with("In the studio: ann.")
   })
 }
 
