@@ -25,7 +25,11 @@ fn leave(seat: Seat) {
   shared_state.change(Shared, (state, tx) => state.leave(edit tx, seat))
 }
 
-type Session { player: Player? = none, has_quit: Bool = false }
+type Session {
+  player: Player? = none,
+  is_line_too_long: Bool = false,  // The start of the line that's being read has been dropped.
+  has_quit: Bool = false,
+}
 
 pub fn handle_connection(edit connection: listener.Connection) {
   var session = Session {}
@@ -58,11 +62,14 @@ fn Session.take_news(edit self) -> Outbox {
 // Waits for a line or for news, and returns the reply if there is one.
 fn Session.answer_line(edit self, edit connection: listener.Connection) -> Text? {
   line = @read_line(edit connection) catch :too_long {
-    connection.skip_line()
-    fail refusal("That line is too long.")
+    // It's dropped a piece at a time, since `skip_line` would hold the news up until it ended.
+    connection.skip(max_line_size)
+    @is_line_too_long = true
+    return none
   }
 
   typed = (try line).utf8_lossy()
+  if replace(edit @is_line_too_long, false) { fail refusal("That line is too long.") }
   if typed.is_blank() { none } else { @run(typed) }
 }
 
