@@ -96,3 +96,11 @@ test "a seeded map is drawn square by square" {
     Your jacket is green, so you can't see green storms.
     """
 }
+
+test "a storm that's blown off the map is still shown to have lasted" {
+  var dice = random.new(12)
+  view = Sky(12, 1, Color.all[..3]).move_storms(edit dice).sky.seen_by(:red)
+  greens = view.storms.filter(storm => storm.color == :green)
+  expect greens.map(storm => storm.at.x) == [width + 1, width]
+  expect after(view).count("/G/") == 2
+}
