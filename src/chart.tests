@@ -25,6 +25,20 @@ test "a map shows every color but the jacket's, before and after the storms move
   }
 }
 
+test "the results show each storm that lasted once, unless it's in the jacket's color" (seed: u64) {
+  for players in 3..=6 {
+    var dice = random.new(seed)
+    moved = Sky(seed, 1, Color.all[..players]).move_storms(edit dice).sky
+    for jacket in Color.all[..players] {
+      view = moved.seen_by(jacket)
+      for color in Color.all {
+        expect after(view).count("/{color.letter}/")
+          == view.storms.count(storm => storm.color == color)
+      }
+    }
+  }
+}
+
 fn cell_at(chart: Str, x: Int, y: Int) -> Str { chart.lines()[y + 1][3 * x + 1..3 * x + 4] }
 
 test "each square shows what's on it, and nothing else" (seed: u64, jacket: Color) {
