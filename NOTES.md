@@ -4,7 +4,6 @@
 - **Is the announced forecast scored too?** The spec only speaks of the final chance. If the announcement were free, lying to colleagues would cost nothing, so it's scored by the same honest rule, at a third of the final's weight.
 - **Does "better on average" mean points, or the chance of coming first?** It's taken to mean points. Someone who trails in the last round can still gamble for first place, at a cost in expected points, as in any ranked contest.
 - **May a presenter see their own color once the round is over?** "Never" is taken at its word, so the map of the moved storms leaves it out too. The results do give each town's weather and true odds, which count every storm.
-- **Must the map of the moved storms show each one's letter?** Rule 2 says that a map "shows everything else", and the map that's studied does. But a square holds one thing, so a storm that ends up on a town, under another storm or off the edge shows only by the rain around it. That's left as it is, since the forecasts have locked by then.
 
 ## Rules that must always hold
 1. I never earn more on average by giving a final chance other than the one I believe.
@@ -19,6 +18,7 @@
 - A command that's refused gets a line that begins `Sorry:`, and changes nothing. So does a line of over 256 bytes.
 - Jackets go by order of arrival: red, green, blue, yellow, purple, orange. They stay the same for a whole contest.
 - The eight storms are dealt among the jackets in play, so everyone misses at least one. Towns and the wind have no color.
+- A storm that ends up over a town, under another that I can see, or off the edge is listed below my results map.
 - The seed fixes the maps, but not how the storms move, which is drawn once the forecasts have locked. Players are never told the seed.
 - After each round, whoever spoke first goes to the end of the order.
 - A presenter who runs out of time, or has left, announces nothing and earns nothing for that. They can still give a final forecast if they're there. Without a revision, the announcement stands as the final.

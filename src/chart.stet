@@ -1,5 +1,5 @@
 // Draws a presenter's map in plain text. It's given only a View, which has none of their color.
-import ./sky { Square, View, height, town_names, width, wind_speed }
+import ./sky { Square, Storm, View, height, town_names, width, wind_speed }
 
 // The map to study. A storm is its color's letter and its strength, as in R7.
 pub fn before(view: View) -> Text {
@@ -15,13 +15,28 @@ pub fn before(view: View) -> Text {
 pub fn after(view: View) -> Text {
   grid = draw(view, square => {
     if view.storms.first_where(storm => storm.at == square) is some(storm) {
-      return "/{storm.color.letter}/"
+      return moved_marker(storm)
     }
 
     if view.storms.any(storm => storm.rains_on(square)) { "///" } else { " . " }
   })
 
-  "{grid}\nRain (///) falls around each storm that lasted.\n{jacket_line(view)}"
+  var text = "{grid}\nRain (///) falls around each storm that lasted.\n"
+  for i, storm in view.storms {
+    if hiding_place(view, i) is some(place) { text.add("{moved_marker(storm)} is {place}.\n") }
+  }
+
+  text + jacket_line(view)
+}
+
+fn moved_marker(storm: Storm) -> Text { "/{storm.color.letter}/" }
+
+// Where the storm at this index is, if the grid can't show it.
+fn hiding_place(view: View, index: Size) -> Text? {
+  at = view.storms[index].at
+  if not at.is_on_map() { return "off the map" }
+  if view.towns.find(at) is some(town) { return "over {town_names[town]}" }
+  if view.storms[..index].any(storm => storm.at == at) { "under another storm" } else { none }
 }
 
 // `cell` gives the three characters for a square that has no town.

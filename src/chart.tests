@@ -72,6 +72,20 @@ test "each square shows what's on it, and nothing else" (seed: u64, jacket: Colo
   }
 }
 
+test "a storm that the grid can't show is said to be where it is" (seed: u64, jacket: Color) {
+  var dice = random.new(seed)
+  view = Sky(seed, 1, Color.all).move_storms(edit dice).sky.seen_by(jacket)
+  for color in Color.all {
+    squares = view.storms.filter(storm => storm.color == color).map(storm => storm.at)
+    expect after(view).count("/{color.letter}/ is off the map.")
+      == squares.count(at => at.x < 0 or at.x > 16 or at.y < 0 or at.y > 10)
+    for town, name in town_names {
+      expect after(view).count("/{color.letter}/ is over {name}.")
+        == squares.count(at => at == view.towns[town])
+    }
+  }
+}
+
 test "a seeded map is drawn square by square" {
   whole = Sky(7, 1, Color.all[..3])
   var dice = random.new(1)

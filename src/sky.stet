@@ -110,7 +110,7 @@ fn place_towns(edit rng: Rng, wind: Wind) -> [Square; town_count] {
   }
 }
 
-fn Square.is_on_map(self) -> Bool { 0 <= @x < width and 0 <= @y < height }
+pub fn Square.is_on_map(self) -> Bool { 0 <= @x < width and 0 <= @y < height }
 
 // A diagonal step counts as one.
 fn Square.distance(self, other: Square) -> Int { max((@x - other.x).abs(), (@y - other.y).abs()) }
