@@ -52,7 +52,7 @@ def visit(studio):
         ask(visitor, f"join visitor00000 s{studio}\nquit", "Goodbye.")
 
 
-def check_full_memory():
+def check_full_memory(line):
     honest = connect()
     ask(honest, "join ann", "walks in")
     players = []
@@ -62,23 +62,29 @@ def check_full_memory():
     assert len(players) >= 20
     players.pop().close()  # This leaves a place for visitors.
 
-    flood(players, "look")
+    flood(players, line)
     for studio in range(len(players) // 5):
         for _ in range(250):  # That's enough to fill an outbox.
             visit(studio)
     ask(honest, "look", "In the studio: ann.")
 
 
-with tempfile.TemporaryFile("w+") as log:
-    server = subprocess.Popen(
-        [os.environ["PROGRAM"], "--listen", f"127.0.0.1:{PORT}"], stdout=subprocess.PIPE,
-        stderr=log, text=True, env=os.environ | {"STET_MEMORY": "16M"})
-    try:
-        assert server.stdout.readline().startswith("listening on")
-        check_full_memory()
-    finally:
-        server.kill()
-        server.wait()
-        log.seek(0)
-        logged = log.read()
-        assert "task stopped" not in logged, logged
+def run_server(line):
+    with tempfile.TemporaryFile("w+") as log:
+        server = subprocess.Popen(
+            [os.environ["PROGRAM"], "--listen", f"127.0.0.1:{PORT}"], stdout=subprocess.PIPE,
+            stderr=log, text=True, env=os.environ | {"STET_MEMORY": "16M"})
+        try:
+            assert server.stdout.readline().startswith("listening on")
+            check_full_memory(line)
+        finally:
+            server.kill()
+            server.wait()
+            log.seek(0)
+            logged = log.read()
+            assert "task stopped" not in logged, logged
+
+
+# These get a short reply through the outbox, a long one that skips it, and a refusal.
+for line in ["look", "rules", "x"]:
+    run_server(line)
