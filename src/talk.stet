@@ -14,7 +14,8 @@ pub const options: listener.Options = listener.Options {
   read_timeout: 10m,
   shutdown_timeout: 4s,
   files_per_connection: 0,
-  memory_per_connection: 96 << 10,  // most of it for a full outbox
+  // A player who floods and never reads fills the input and output buffers as well as an outbox.
+  memory_per_connection: 256 << 10,
   limits: tasks.Limits { cpu: :per_slice(10s), memory: 4 << 20 },
 }
 
