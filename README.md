@@ -41,9 +41,10 @@ The proofs are about a contest, from the name and forecast that it's given to th
 - **A presenter's view of the map has no storm in their jacket's color,** and has all of the others. The opening map, `look` and the results each use their reader's own view, and are addressed to nobody else. Drawing the view is only tested.
 - **Before the weather moves, the opening map and `look` give away no secret.** Each is the same, to the letter, whatever the seed, the storms hidden from its reader and anyone's revision are. The compiler checks that no other message, apart from the results, calls a function that reads the storms. src/main.stet lists those functions, so a new one has to be added there. How long a reply takes isn't covered.
 - **A round takes announcements one at a time, in order, and then one revision each.** Your announcement is accepted in your turn, and your revision once all have spoken. At any other time they're refused, and change nothing. An announcement or a locked forecast never changes, and the weather moves once, after every forecast is locked. That you hear the earlier forecasts is only tested.
+- **Nobody speaks for you.** You lose your turn or your revision only if you've left, or the time for that step has run out. Even then no forecast is made up for you: your turn passes in silence, or your announcement stands.
 - **A round gives out no revision before its weather moves.** Until then, when you lock in, the others are told only that you have.
 - **Each round has the map that the seed gives for its number, and fresh dice.** The weather comes from that map and those dice alone, so neither a forecast nor the seed can sway the dice. The compiler checks that once the seed has been read, no message can hold its number. That the rounds' maps differ, and that the storms move by the odds that players are told, are only tested.
-- **Nobody can buy time.** The clock restarts only when a turn has been taken, the weather has moved or a round has begun, and a contest that's found to be overdue always moves on. The time that a step is given, finding the overdue contests, and passing over those who have left are only tested.
+- **Nobody can buy time.** The clock restarts only when a turn has been taken, the weather has moved or a round has begun, and a contest that's found to be overdue always moves on. The time that a step is given, finding the overdue contests, and that nobody waits for those who have left are only tested.
 
 ## What's only tested or checked
 - A chance is checked to be a whole number from 0 to 100 as it's read, and a name to be letters and digits. A contest checks on every move that its player is one of the presenters.

@@ -1,5 +1,5 @@
 // Runs a contest: it takes the presenters' moves to the round, and tells them what happens.
-part secrecy
+part fairness, secrecy
 
 import random
 import ./board
@@ -43,6 +43,10 @@ pub type Contest {
   // are each part of a step, and their callers answer for the whole of it.
   claim every method except [restart_clock, call_speaker, open_round] {
     @time_limit == old @time_limit and (@deadline == old @deadline or has_moved_on(old self, self))
+  }
+  // The four exceptions claim the same, each for its own cause.
+  claim every pub method except [announce, lock, leave, enforce_deadline] {
+    speaks_for_nobody(old self, self, :other)
   }
 
 // A turn has been taken, the weather has moved or a round has begun.
@@ -104,8 +108,10 @@ pub fn Contest.start(edit mail: Mail, names: [Text], seed: Seed, time_limit: Dur
   claim result.seed == seed and result.time_limit == time_limit
   claim seed.gives(1, names.size, result.round.whole_sky())
   claim result.round_number == 1 and result.outcome is none and result.presenters.size == names.size
+  claim opens_fairly(result)
   claim every i, presenter in result.presenters {
     presenter.name == names[i]
+      and presenter.is_present
       and presenter.jacket == Color.all[i]
       and presenter.total.name == names[i]
       and presenter.total.points == 0
@@ -127,6 +133,7 @@ pub fn Contest.announce(edit self, edit mail: Mail, name: Str, forecast: Forecas
   // It's accepted in their own turn and at no other time, and goes on their own card.
   claim succeeds == ((old @round).speaker() == (old self).place_of(name))
   claim if succeeds { @round.all_cards()[@place_of(name)].announced == forecast }
+  claim speaks_for_nobody(old self, self, :spoke(@place_of(name)))
   claim if fails { identical(self, old self) and identical(mail, old mail) }
 
   place = @place_of(name)
@@ -145,6 +152,7 @@ pub fn Contest.lock(edit self, edit mail: Mail, name: Str, revision: Forecast?) 
     @round.all_cards()[own].is_locked and @round.all_cards()[own].final == given
   }
 
+  claim speaks_for_nobody(old self, self, :locked_in(own))
   claim if fails { identical(self, old self) and identical(mail, old mail) }
 
   // Unless it moves the weather, the others are told only that it happened.
@@ -194,6 +202,8 @@ pub fn Contest.look(self, edit mail: Mail, name: Str) {
 
 // The contest goes on without them.
 pub fn Contest.leave(edit self, edit mail: Mail, name: Str) {
+  claim speaks_for_nobody(old self, self, :left((old self).place_of(name)))
+
   place = @place_of(name)
   @presenters[place].is_present = false
   @tell_all(edit mail, "{name} has left.")
@@ -214,6 +224,8 @@ pub fn Contest.enforce_deadline(edit self, edit mail: Mail) {
     if now >= old @deadline { has_moved_on(old self, self) } else { identical(self, old self) }
   }
 
+  claim speaks_for_nobody(old self, self, :time_ran_out)
+
   if not @is_overdue() { return }
   @tell_all(edit mail, "Time's up.")
   if @round.speaker() is some(speaker) {
@@ -223,6 +235,7 @@ pub fn Contest.enforce_deadline(edit self, edit mail: Mail) {
     for place in 0..@presenters.size {
       invariant keeps_its_word(old @round, @round) and @round.speaker() is none
       invariant every done in 0..place { @round.all_cards()[done].is_locked }
+      invariant speaks_for_nobody(old self, self, :time_ran_out)
 
       @let_announcement_stand(place)
     }
@@ -236,6 +249,9 @@ pub fn Contest.enforce_deadline(edit self, edit mail: Mail) {
 fn Contest.restart_clock(edit self) { @deadline = Clock.monotonic() + @time_limit }
 
 fn Contest.open_round(edit self, edit mail: Mail) {
+  proved require @round.turns() == 0
+  claim opens_fairly(self) and @presenters == old @presenters
+
   labels = @presenters.map(presenter => presenter.label())
   order = labels.chunks(3).map(line => line.join(", ")).join(",\n       ")
   for place in 0..@presenters.size { @show_map(edit mail, place, order) }
@@ -259,8 +275,14 @@ fn Contest.show_results(self, edit mail: Mail, place: Size, outcome: Outcome) {
 // Gives the turn to the next presenter who's still here.
 fn Contest.call_speaker(edit self, edit mail: Mail) {
   claim if @round.speaker() is some(place) { @presenters[place].is_present }
+  claim speaks_for_nobody(old self, self, :other)
+  claim every place, card in @round.all_cards() {
+    card.is_locked == (old @round).all_cards()[place].is_locked
+  }
 
   while @round.speaker() is some(place) and not @presenters[place].is_present {
+    invariant speaks_for_nobody(old self, self, :other) and keeps_its_word(old @round, @round)
+
     @pass_turn(edit mail, place)
   }
 
@@ -284,7 +306,7 @@ fn Contest.let_announcement_stand(edit self, place: Size) {
 
 // Nobody waits for a presenter who has left.
 fn Contest.finish_round_if_locked(edit self, edit mail: Mail) {
-  claim is_same_round(old self, self)
+  claim is_same_round(old self, self) and speaks_for_nobody(old self, self, :other)
   claim @time_limit == old @time_limit
     and (@deadline == old @deadline or has_moved_on(old self, self))
 
@@ -302,6 +324,7 @@ fn Contest.finish_round_if_locked(edit self, edit mail: Mail) {
 
   for place in 0..@presenters.size {
     invariant keeps_its_word(old @round, @round) and @round.turns() == (old @round).turns()
+    invariant speaks_for_nobody(old self, self, :other)
     invariant if @round.speaker() is none {
       every done in 0..place {
         @presenters[done].is_present or @round.all_cards()[done].is_locked
@@ -337,6 +360,7 @@ fn Contest.next_round_if_ready(edit self, edit mail: Mail) {
 fn Contest.next_round(edit self, edit mail: Mail) {
   proved require @outcome is not none
   claim is_next_round(old self, self)
+  claim speaks_for_nobody(old self, self, :other)
 
   for edit presenter in @presenters { presenter.is_ready = false }
   opener = @presenters.remove(0)

@@ -79,6 +79,7 @@ pub fn Round.announce(edit self, place: Size, forecast: Forecast?) -> Bool {
     @turns_taken == place + 1 and @cards[place].announced == forecast
   }
 
+  claim every other, card in @cards { card.is_locked == (old @cards)[other].is_locked }
   claim result or identical(self, old self)
 
   if @speaker() != place { return false }
