@@ -56,3 +56,13 @@ test "it rains as often as the true odds say" {
 
   for town, odds in sky.true_odds() { expect (wet[town] - 100 * odds).abs() <= 200 }
 }
+
+// Eight storms can't be shared evenly on one map. Over 1,200, a jacket's total has a standard error
+// of 17 at most.
+test "no jacket misses more storms than another in the long run" {
+  jackets = Color.all[..each(3..=6)]
+  storms = List.filled_by(1200, seed => Sky(u64(seed), 1, jackets)).flat_map(sky => sky.storms)
+  for jacket in jackets {
+    expect (storms.count(storm => storm.color == jacket) - 9600 / jackets.size).abs() <= 70
+  }
+}
