@@ -39,7 +39,7 @@ The proofs are about a contest, from the name and forecast that it's given to th
 - **Honest odds earn the most.** Whatever you believe, even if it isn't a whole percentage, a chance that's nearer to it earns more on average. That holds for each town, announced or final, whatever your other chances are. Giving no forecast never earns more.
 - **You're paid for your own forecasts, by that rule.** What you announce or lock in goes on your own card. Your total starts at 0, and changes only as the weather moves, by what that card earns. Printing the points and ranking them are only tested.
 - **A presenter's view of the map has no storm in their jacket's color,** and has all of the others. The opening map, `look` and the results each use their reader's own view, and are addressed to nobody else. Drawing the view is only tested.
-- **Before the weather moves, the opening map and `look` give away no secret.** Each is the same, to the letter, whatever the seed, the storms hidden from its reader and anyone's revision are. The compiler checks that no other message, apart from the results, calls a function that reads the storms. src/main.stet lists those functions, so a new one has to be added there. How long a reply takes isn't covered.
+- **Before the weather moves, the opening map and `look` give away no secret.** Each is the same, to the letter, whatever the seed, the storms hidden from its reader and anyone's revision are. The compiler checks that no other message, apart from the results, calls a function that reads the storms. src/main.stet lists those functions, and a new one can't be called until it's allowed in package.stet. Making a map's storms public or printable would get around that, and only tests would notice. How long a reply takes isn't covered.
 - **A round takes announcements one at a time, in order, and then one revision each.** Your announcement is accepted in your turn, and your revision once all have spoken. At any other time they're refused, and change nothing. An announcement or a locked forecast never changes, and the weather moves once, after every forecast is locked. That you hear the earlier forecasts is only tested.
 - **Nobody speaks for you.** You lose your turn or your revision only if you've left, or the time for that step has run out. Even then no forecast is made up for you: your turn passes in silence, or your announcement stands.
 - **A round gives out no revision before its weather moves.** Until then, when you lock in, the others are told only that you have.
