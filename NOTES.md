@@ -4,6 +4,8 @@
 - **Is the announced forecast scored too?** The spec only speaks of the final chance. If the announcement were free, lying to colleagues would cost nothing, so it's scored by the same honest rule, at a third of the final's weight.
 - **Does "better on average" mean points, or the chance of coming first?** It's taken to mean points. Someone who trails in the last round can still gamble for first place, at a cost in expected points, as in any ranked contest.
 - **May a presenter see their own color once the round is over?** "Never" is taken at its word, so the map of the moved storms leaves it out too. The results do give each town's weather and true odds, which count every storm.
+- **Must what's learned come from colleagues?** The verdict goes by how much nearer the revision came to the true odds, whatever the reason. So announcing nonsense and then correcting it wins, at a cost in points, even if no colleague spoke. The alternative is to measure from the odds that a presenter's own map gives.
+- **Should one person be kept from taking two seats?** There are no accounts, so a second connection in another jacket shows them their hidden storms. With `--seed` it can be in another studio, since every contest gets the same maps. The alternative is a password for each studio, or one seat for each address, which would shut out friends who share one.
 
 ## Rules that must always hold
 1. I never earn more on average by giving a final chance other than the one I believe.
@@ -16,17 +18,19 @@
 ## Other rules
 - A name, of a player or a studio, is 1 to 12 ASCII letters or digits. Names and commands are read in lower case, and a chance may end in `%`.
 - A command that's refused gets a line that begins `Sorry:`, and changes nothing. So does a line of over 256 bytes.
+- A reply never overtakes earlier news, and an unfinished line doesn't hold the news up.
 - Jackets go by order of arrival: red, green, blue, yellow, purple, orange. They stay the same for a whole contest.
 - The eight storms are dealt among the jackets in play, so everyone misses at least one. Towns and the wind have no color.
 - A storm that ends up over a town, under another that I can see, or off the edge is listed below my results map.
 - The seed fixes the maps, but not how the storms move, which is drawn once the forecasts have locked. Players are never told the seed.
 - After each round, whoever spoke first goes to the end of the order.
+- Deadlines are checked once a second, and a move that arrives before that check still counts.
 - A presenter who runs out of time, or has left, announces nothing and earns nothing for that. They can still give a final forecast if they're there. Without a revision, the announcement stands as the final.
 - The others are told when someone locks in, but not whether they revised.
 - Nobody can join a studio during its contest, and that includes a player who lost their connection. The contest goes on with whoever is left, and those who left keep their place in the standings.
 - The true odds are what someone who saw every storm would forecast, to the nearest percent. Both verdicts go by them and not by the weather, and neither earns points.
 - A final chance is overconfident if it gives rain, or a dry day, at least 75%, and that's at least 20 percentage points more than the true odds do. A round shows each presenter's worst, and a contest shows who had the most.
-- Whoever's revision came the most percentage points nearer to the true odds, over all of the towns, learned the most. Someone who announced nothing has nothing to compare.
+- Whoever's revision came the most percentage points nearer to the true odds, over all of the towns, learned the most. Over a contest, revisions that went the wrong way count against that. Someone who announced nothing has nothing to compare.
 - Ties share a rank or a verdict.
 - When a contest ends, its players stay in the studio and can start another.
-- A visitor with no seat, or anyone partway through a line, is dropped after ten quiet minutes. A player is also dropped if they stop reading for a minute while the server is waiting to send, or if 64 KB of news is waiting for them.
+- A visitor with no seat, or anyone partway through a line, is dropped after ten quiet minutes. When the server is full, a visitor who has typed nothing yet can be dropped within seconds to make room. A player is also dropped if they stop reading for a minute while the server is waiting to send, or if 64 KB of news is waiting for them.
