@@ -488,6 +488,65 @@ test "the results show who was overconfident, and who learned the most" {
   })
 }
 
+// With seed 7, these are the odds in each of their rounds:
+//
+//   round   true odds     ann's own     bob's own     cy's own
+//   1       81 0 53 84    47 0 27 79    64 0 36 76    81 0 53 53
+//   2       40 49 67 45   22 27 67 45   22 31 18 45   40 49 60 0
+//   3       60 40 67 61   0 0 67 61     60 40 34 50   60 40 50 22
+const trio: List<Text> = ["ann", "bob", "cy"]
+
+fn with_trio_on_air(scenario: fn()) {
+  with_server(() => {
+    for name in trio { _ = join(name) }
+    _ = send("ann", "start")
+    scenario()
+  })
+}
+
+// Plays a round, in which each move is a presenter's name, their announcement if they make one, and
+// the line that locks them in. They all have to be told the same about who learned the most, which
+// this returns.
+fn learning_verdicts(moves: [(Str, Str?, Str)]) -> Text {
+  for (name, announced, _) in moves {
+    if announced is some(chances) {
+      expect not send(name, "forecast {chances}").contains("Sorry")
+    }
+  }
+
+  replies = moves.map(((name, _, line)) => send(name, line))
+  verdicts = List.filled_by(moves.size, i => {
+    heard = replies[i] + receive(moves[i].0)
+    heard.lines().filter(line => line.starts_with("Learned the most")).join("\n")
+  })
+
+  expect verdicts.all(verdict => verdict == verdicts[0])
+  verdicts[0]
+}
+
+test "what a presenter learned before their turn counts" {
+  with_trio_on_air(() => {
+    expect learning_verdicts([
+      ("ann", "47 0 27 79", "keep"),
+      ("bob", "64 0 36 76", "keep"),
+      ("cy", "81 0 53 80", "keep"),
+    ]) == "Learned the most: cy, who beat their own map by 27 percentage points."
+  })
+}
+
+const nonsense_from_cy: [(Str, Str?, Str); 3] = [
+  ("ann", "47 0 27 79", "revise 64 0 36 79"),
+  ("bob", "64 0 36 76", "keep"),
+  ("cy", "0 100 0 0", "revise 81 0 53 53"),
+]
+
+test "announcing nonsense and then correcting it isn't learning" {
+  with_trio_on_air(() => {
+    expect learning_verdicts(nonsense_from_cy)
+      == "Learned the most: ann, who beat their own map by 26 percentage points."
+  })
+}
+
 test "a presenter who announced nothing is paid for their final chances alone" {
   with_server(() => {
     _ = start_contest()
