@@ -1,6 +1,7 @@
 // A plain version of a studio, written from SPEC.md and NOTES.md. It says word for word what each
 // player is sent, so a message that gives away anything more fails the comparison in studio.tests.
-// It borrows the maps, the tables' layout and the verdicts, which have tests of their own.
+// It borrows the maps, the tables' layout, what counts as overconfident and the verdicts' words,
+// which have tests of their own.
 import random
 import ./board
 import ./chart
@@ -8,7 +9,7 @@ import ./command { Action }
 import ./review
 import ./round { Card }
 import ./scoring { Forecast }
-import ./sky { Color, Sky, Weather }
+import ./sky { Color, Sky, Square, Storm, View, Weather }
 import ./standings { Standing }
 
 data Entrant {
@@ -175,8 +176,9 @@ fn Model.begin_step(edit self) {
 
 fn Model.score_round(edit self) {
   var dice = random.new(@dice)
-  weather = @sky().move_storms(edit dice)
-  odds = @sky().true_odds()
+  sky = @sky()
+  weather = sky.move_storms(edit dice)
+  odds = sky.true_odds()
   for edit entrant in @cast {
     if not entrant.card.is_locked {
       entrant.card = Card { ..entrant.card, final: entrant.card.announced, is_locked: true }
@@ -186,7 +188,7 @@ fn Model.score_round(edit self) {
     entrant.earned = Standing {
       name: entrant.name,
       points: points(card.announced, weather) + 3 * points(card.final, weather),
-      learning: review.learning(card, odds),
+      learning: learning(card.final, own_odds(sky.seen_by(entrant.jacket)), odds),
       overconfident: review.overconfident_calls(card, odds),
     }
 
@@ -210,6 +212,34 @@ fn points(forecast: Forecast?, weather: Weather) -> Int {
   }
 
   total
+}
+
+fn learning(final: Forecast?, own: Forecast, odds: Forecast) -> Int {
+  var total = 0
+  for town, chance in final else return 0 {
+    (own_miss, final_miss) = ((own[town] - odds[town]).abs(), (chance - odds[town]).abs())
+    if final_miss < own_miss { total += own_miss - final_miss }
+  }
+
+  total
+}
+
+// Tries each of the nine squares where each storm on this map could land.
+fn own_odds(view: View) -> Forecast {
+  var odds: Forecast = [0; 4]
+  for i, town in view.towns {
+    var dry = 1.0
+    for storm in view.storms {
+      (x, y) = (storm.at.x + 3 * view.wind.dx, storm.at.y + 3 * view.wind.dy)
+      landings = List.filled_by(9, n => Square { x: x + n % 3 - 1, y: y + n / 3 - 1 })
+      hits = landings.count(at => Storm { ..storm, at }.rains_on(town))
+      dry *= 1.0 - F64(storm.strength * hits) / 90.0
+    }
+
+    odds[i] = (100.0 * (1.0 - dry)).round().to_int(0, 100) else panic("it's a percentage")
+  }
+
+  odds
 }
 
 fn Model.sky(self) -> Sky { Sky(@seed, @round, Color.all[..@cast.size]) }

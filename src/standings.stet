@@ -34,6 +34,15 @@ pub proof fn dead_air_never_pays(name: Str, place: Size, silent: Outcome, spoken
   claim of_round(name, place, silent).points <= of_round(name, place, spoken).points
 }
 
+// With the same final forecast, what I announced never changes how much I'm said to have learned.
+pub proof fn own_announcement_teaches_nothing(name: Str, place: Size, a: Outcome, b: Outcome) {
+  require place < a.cards.size, b.cards.size == a.cards.size, b == Outcome { ..a, cards: b.cards }
+  require every i, card in a.cards { i == place or b.cards[i] == card }
+  require b.cards[place].final == a.cards[place].final
+
+  claim of_round(name, place, a).learning == of_round(name, place, b).learning
+}
+
 pub fn Standing.add(edit self, round: Standing) {
   claim @name == old @name and @points == old @points + round.points
 
