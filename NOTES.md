@@ -4,7 +4,6 @@
 - **Is the announced forecast scored too?** The spec only speaks of the final chance. If the announcement were free, lying to colleagues would cost nothing, so it's scored by the same honest rule, at a third of the final's weight.
 - **Does "better on average" mean points, or the chance of coming first?** It's taken to mean points. Someone who trails in the last round can still gamble for first place, at a cost in expected points, as in any ranked contest.
 - **May a presenter see their own color once the round is over?** "Never" is taken at its word, so the map of the moved storms leaves it out too. The results do give each town's weather and true odds, which count every storm.
-- **Must what's learned come from colleagues?** The verdict goes by how much nearer the revision came to the true odds, whatever the reason. So announcing nonsense and then correcting it wins, at a cost in points, even if no colleague spoke. The alternative is to measure from the odds that a presenter's own map gives.
 - **Should one person be kept from taking two seats?** There are no accounts, so a second connection in another jacket shows them their hidden storms. With `--seed` it can be in another studio, since every contest gets the same maps. The alternative is a password for each studio, or one seat for each address, which would shut out friends who share one.
 
 ## Rules that must always hold
@@ -14,6 +13,7 @@
 4. We announce one at a time, and I hear the earlier forecasts before I give mine.
 5. I get one revision, and nobody sees it until the weather has moved.
 6. Nobody can hold up a contest by going quiet or leaving.
+7. With the same final forecast, what I announced never changes how much I'm said to have learned.
 
 ## Other rules
 - A name, of a player or a studio, is 1 to 12 ASCII letters or digits. Names and commands are read in lower case, and a chance may end in `%`.
@@ -30,7 +30,9 @@
 - Nobody can join a studio during its contest, and that includes a player who lost their connection. The contest goes on with whoever is left, and those who left keep their place in the standings.
 - The true odds are what someone who saw every storm would forecast, to the nearest percent. Both verdicts go by them and not by the weather, and neither earns points.
 - A final chance is overconfident if it gives rain, or a dry day, at least 75%, and that's at least 20 percentage points more than the true odds do. A round shows each presenter's worst, and a contest shows who had the most.
-- Whoever's revision came the most percentage points nearer to the true odds, over all of the towns, learned the most. Over a contest, revisions that went the wrong way count against that. Someone who announced nothing has nothing to compare.
+- A presenter's own odds are what the storms on their own map give, worked out and rounded as the true odds are. At each town, they learned the percentage points by which their final chance is nearer to the true odds than their own odds are, or 0 if it's no nearer. A round's learning is the sum over the towns, and a contest's is the sum over its rounds.
+- Someone who announced nothing but gave a final forecast is judged on learning like anyone else. They learned 0 in a round in which they have no final forecast.
+- Whoever learned the most is named for each round and for the contest, as in `Learned the most: ann, who beat their own map by 26 percentage points.` If nobody learned more than 0, it's `Learned the most: nobody.`
 - Ties share a rank or a verdict.
 - When a contest ends, its players stay in the studio and can start another.
 - A visitor with no seat, or anyone partway through a line, is dropped after ten quiet minutes. When the server is full, a visitor who has typed nothing yet can be dropped within seconds to make room. A player is also dropped if they stop reading for a minute while the server is waiting to send, or if 64 KB of news is waiting for them.

@@ -318,7 +318,7 @@ fn Contest.finish_round_if_locked(edit self, edit mail: Mail) {
   }
 
   // The dice are drawn afresh, so knowing the map's seed doesn't tell anyone the weather.
-  claim before Round.move_weather(_, dice) {
+  claim before Round.move_weather(_, dice, _) {
     last Random.bytes(8) returned drawn and identical(dice, random.new(drawn.load_le64(0)))
   }
 
@@ -335,7 +335,8 @@ fn Contest.finish_round_if_locked(edit self, edit mail: Mail) {
   }
 
   var dice = random.new(Random.bytes(8).load_le64(0))
-  outcome = @round.move_weather(edit dice) else return
+  jackets = @presenters.map(presenter => presenter.jacket)
+  outcome = @round.move_weather(edit dice, jackets) else return
   @outcome = outcome
   for place, standing in @round_standings(outcome) { @presenters[place].total.add(standing) }
 

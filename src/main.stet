@@ -26,7 +26,13 @@ data Options is cli.Cli {
 // These are all of the ways to learn about storms, and package.stet refuses a new one. Each is
 // confined to the functions whose claims say who is told, so that no other message can depend on a
 // storm. See secrecy.stet.
-claim never uses Sky.seen_by except [Contest.look, Contest.show_map, Contest.show_results]
+claim never uses Sky.seen_by except [
+  Contest.look,
+  Contest.show_map,
+  Contest.show_results,
+  Round.move_weather,
+]
+
 claim never uses Sky.true_odds except [Round.move_weather]
 claim never uses Sky.move_storms except [Round.move_weather]
 claim never uses Round.move_weather except [Contest.finish_round_if_locked]

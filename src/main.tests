@@ -483,7 +483,7 @@ test "the results show who was overconfident, and who learned the most" {
     _ = send("bob", "revise 80 10 50 80")
     expect send("cat", "revise 10 50 100 50").contains("""
       Overconfident: cat said 10% for Ashby, where the true odds were 81%.
-      Learned the most: bob, who revised 100 percentage points toward the true odds.
+      Learned the most: ann, who beat their own map by 46 percentage points.
       """)
   })
 }
@@ -544,6 +544,60 @@ test "announcing nonsense and then correcting it isn't learning" {
   with_trio_on_air(() => {
     expect learning_verdicts(nonsense_from_cy)
       == "Learned the most: ann, who beat their own map by 26 percentage points."
+  })
+}
+
+test "a presenter who missed their turn can learn, and a town that they got wrong counts 0" {
+  with_trio_on_air(() => {
+    wait(181s)
+    expect learning_verdicts([
+      ("ann", none, "revise 81 60 53 100"),
+      ("bob", "64 0 36 76", "keep"),
+      ("cy", "81 0 53 53", "keep"),
+    ]) == "Learned the most: ann, who beat their own map by 60 percentage points."
+  })
+}
+
+test "a chance that's past the true odds counts by how near it is, and a tie is shared" {
+  with_trio_on_air(() => {
+    expect learning_verdicts([
+      ("ann", "47 0 27 79", "revise 64 0 36 79"),
+      ("bob", "64 0 36 76", "keep"),
+      ("cy", "81 0 53 53", "revise 81 0 53 89"),
+    ]) == "Learned the most: ann and cy, who beat their own map by 26 percentage points."
+  })
+}
+
+test "one percentage point is enough to have learned the most" {
+  with_trio_on_air(() => {
+    expect learning_verdicts([
+      ("ann", "47 0 27 79", "keep"),
+      ("bob", "64 0 36 76", "revise 65 0 36 76"),
+      ("cy", "81 0 53 53", "keep"),
+    ]) == "Learned the most: bob, who beat their own map by 1 percentage point."
+  })
+}
+
+test "a contest's learning is the sum of its rounds, each by that round's own maps" {
+  with_trio_on_air(() => {
+    _ = learning_verdicts(nonsense_from_cy)
+    for name in trio { _ = send(name, "next") }
+    expect learning_verdicts([
+      ("bob", "22 31 18 45", "revise 40 49 67 45"),
+      ("cy", "40 49 60 0", "keep"),
+      ("ann", "22 27 67 45", "keep"),
+    ]) == "Learned the most: bob, who beat their own map by 85 percentage points."
+
+    // The last round's verdict is followed by the contest's.
+    for name in trio { _ = send(name, "next") }
+    expect learning_verdicts([
+      ("cy", "60 40 50 22", "keep"),
+      ("ann", "0 0 67 61", "revise 60 40 67 61"),
+      ("bob", "60 40 34 50", "revise 0 0 0 0"),
+    ]) == """
+      Learned the most: ann, who beat their own map by 100 percentage points.
+      Learned the most: ann, who beat their own map by 126 percentage points.
+      """
   })
 }
 

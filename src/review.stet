@@ -24,16 +24,14 @@ pub fn overconfident_calls(card: Card, true_odds: Forecast) -> List<Call> {
     .sorted_by(call => -excess_confidence(call.chance, call.true_odds))
 }
 
-// How many percentage points nearer to the true odds the revision came, over all of the towns. It's
-// negative if the revision was worse.
-pub fn learning(card: Card, true_odds: Forecast) -> Int {
-  announced = card.announced else return 0
-  final = card.final else return 0
-  total_error(announced, true_odds) - total_error(final, true_odds)
-}
-
-fn total_error(forecast: Forecast, true_odds: Forecast) -> Int {
+// How many percentage points nearer to the true odds a final forecast is than the presenter's own
+// odds, over the towns where it's nearer.
+pub fn learning(final: Forecast?, own_odds: Forecast, true_odds: Forecast) -> Int {
+  chances = final else return 0
   var total = 0
-  for town, chance in forecast { total += (chance - true_odds[town]).abs() }
+  for town, odds in true_odds {
+    total += max((own_odds[town] - odds).abs() - (chances[town] - odds).abs(), 0)
+  }
+
   total
 }

@@ -19,17 +19,18 @@ test "the worst call comes first" {
   expect calls.map(call => call.town) == [2, 3, 0]
 }
 
-test "learning is how much nearer the revision came, less what it spoiled" {
+test "learning is how much nearer each town came than my own odds, and a worse town counts 0" {
   odds: Forecast = [80, 80, 50, 0]
-  expect learning(Card { announced: [20, 70, 50, 0], final: [70, 90, 45, 0] }, odds) == 45
-  expect learning(Card { announced: odds, final: [70, 80, 50, 0] }, odds) == -10
-  expect learning(Card { announced: none, final: odds }, odds) == 0
+  expect learning([70, 90, 45, 0], [20, 70, 50, 0], odds) == 50
+  expect learning([100, 100, 50, 0], [20, 70, 50, 0], odds) == 40
+  expect learning([70, 80, 50, 0], odds, odds) == 0
+  expect learning(none, [20, 70, 50, 0], odds) == 0
 }
 
-test "the true odds are never overconfident, and keeping a forecast isn't learning" (
+test "the true odds are never overconfident, and giving my own odds isn't learning" (
   odds: Forecast,
   said: Forecast,
 ) {
   expect overconfident_calls(Card { announced: said, final: odds }, odds).is_empty()
-  expect learning(Card { announced: said, final: said }, odds) == 0
+  expect learning(said, said, odds) == 0
 }

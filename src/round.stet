@@ -8,7 +8,12 @@ import ./sky { Color, Sky, View, Weather }
 pub data Card { announced: Forecast? = none, final: Forecast? = none, is_locked: Bool = false }
 
 // All that's kept secret until the weather has moved.
-pub data Outcome { cards: List<Card>, weather: Weather, true_odds: Forecast }
+pub data Outcome {
+  cards: List<Card>,
+  weather: Weather,
+  true_odds: Forecast,
+  own_odds: List<Forecast>,  // by the map that each presenter studied
+} where own_odds.size == cards.size
 
 pub type Round { sky: Sky, cards: List<Card>, turns_taken: Size, weather: Weather? }
   claim @turns_taken <= @cards.size
@@ -115,8 +120,9 @@ pub fn Round.lock(edit self, place: Size, revision: Forecast?) -> Bool {
 }
 
 // Moves the storms if every card is locked and they haven't moved yet. This is the only function
-// that gives out a revision.
-pub fn Round.move_weather(edit self, edit dice: Rng) -> Outcome? {
+// that gives out a revision. `jackets` are the presenters', in speaking order.
+pub fn Round.move_weather(edit self, edit dice: Rng, jackets: [Color]) -> Outcome? {
+  require jackets.size == @cards.size
   claim (result is not none)
     == (old @weather is none and every card in old @cards { card.is_locked })
   claim if result is some(outcome) { outcome.cards == old @cards and @weather == outcome.weather }
@@ -133,7 +139,8 @@ pub fn Round.move_weather(edit self, edit dice: Rng) -> Outcome? {
   if @weather is not none or @cards.any(card => not card.is_locked) { return none }
   weather = @sky.move_storms(edit dice)
   @weather = weather
-  Outcome { cards: @cards, weather, true_odds: @sky.true_odds() }
+  own_odds = jackets.map(jacket => @view(jacket).odds())
+  Outcome { cards: @cards, weather, true_odds: @sky.true_odds(), own_odds }
 }
 
 // Nothing that can be asked of a round before the weather moves depends on what a revision says.

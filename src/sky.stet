@@ -148,6 +148,11 @@ pub fn Sky.true_odds(self) -> Forecast {
   odds
 }
 
+// A presenter's own odds: what the true odds would be if their map had all of the storms.
+pub fn View.odds(self) -> Forecast {
+  Sky { wind: @wind, towns: @towns, storms: @storms }.true_odds()
+}
+
 fn Sky.chance_of_rain(self, town: Square) -> Percent {
   var dry = 1.0
   for storm in @storms {

@@ -20,7 +20,7 @@ pub fn of_round(name: Str, place: Size, outcome: Outcome) -> Standing {
   Standing {
     name,
     points: round_points(card.announced, card.final, outcome.weather.rainfall),
-    learning: review.learning(card, outcome.true_odds),
+    learning: review.learning(card.final, outcome.own_odds[place], outcome.true_odds),
     overconfident: review.overconfident_calls(card, outcome.true_odds),
   }
 }
@@ -89,9 +89,9 @@ fn boldest_line(standings: [Standing]) -> Text {
 
 fn learner_line(standings: [Standing]) -> Text {
   learners = leaders(standings, standing => standing.learning)
-  first = learners.first() else return "Learned the most: nobody revised toward the true odds."
+  first = learners.first() else return "Learned the most: nobody."
   gain = first.learning.with_noun("percentage point", "percentage points")
-  "Learned the most: {names(learners)}, who revised {gain} toward the true odds."
+  "Learned the most: {names(learners)}, who beat their own map by {gain}."
 }
 
 // All who tie for the most of something, or nobody if nobody has any.

@@ -19,15 +19,15 @@ expect winner_line([Standing { name: "ann" }]) == "Nobody gave a forecast that s
 test "a contest's verdicts add up its rounds" {
   call = Call { town: 0, chance: 90, true_odds: 10 }
   var ann = Standing { name: "ann", learning: 30, overconfident: [call] }
-  ann.add(Standing { name: "ann", learning: -25, overconfident: [call] })
-  bob = Standing { name: "bob", learning: 6, overconfident: [call] }
+  ann.add(Standing { name: "ann", learning: 25, overconfident: [call] })
+  bob = Standing { name: "bob", learning: 54, overconfident: [call] }
   expect final_page([ann, bob]).ends_with("""
     Most overconfident: ann, 2 times.
-    Learned the most: bob, who revised 6 percentage points toward the true odds.
+    Learned the most: ann, who beat their own map by 55 percentage points.
     """)
 }
 
-test "nobody is named for a revision that made things worse" {
-  expect round_verdicts([Standing { name: "ann", learning: -3 }])
-    == "Overconfident: nobody.\nLearned the most: nobody revised toward the true odds."
+test "nobody is named if nobody learned anything" {
+  expect round_verdicts([Standing { name: "ann" }])
+    == "Overconfident: nobody.\nLearned the most: nobody."
 }
