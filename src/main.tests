@@ -547,6 +547,14 @@ test "announcing nonsense and then correcting it isn't learning" {
   })
 }
 
+test "nobody learns from colleagues who never spoke" {
+  with_trio_on_air(() => {
+    for name in ["bob", "cy"] { _ = send(name, "quit") }
+    expect learning_verdicts([("ann", "0 100 0 0", "revise 81 0 53 84")])
+      == "Learned the most: nobody."
+  })
+}
+
 test "a presenter who missed their turn can learn, and a town that they got wrong counts 0" {
   with_trio_on_air(() => {
     wait(181s)
