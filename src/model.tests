@@ -179,16 +179,19 @@ fn Model.score_round(edit self) {
   sky = @sky()
   weather = sky.move_storms(edit dice)
   odds = sky.true_odds()
+  speakers = @cast.filter(entrant => entrant.card.announced is not none).map(entrant => entrant.name)
   for edit entrant in @cast {
     if not entrant.card.is_locked {
       entrant.card = Card { ..entrant.card, final: entrant.card.announced, is_locked: true }
     }
 
     card = entrant.card
+    own = own_odds(sky.seen_by(entrant.jacket))
+    has_heard_anyone = speakers.any(name => name != entrant.name)
     entrant.earned = Standing {
       name: entrant.name,
       points: points(card.announced, weather) + 3 * points(card.final, weather),
-      learning: learning(card.final, own_odds(sky.seen_by(entrant.jacket)), odds),
+      learning: if has_heard_anyone { learning(card.final, own, odds) } else { 0 },
       overconfident: review.overconfident_calls(card, odds),
     }
 

@@ -16,6 +16,15 @@ pub fn of_round(name: Str, place: Size, outcome: Outcome) -> Standing {
   spec own = outcome.cards[place]
   claim result.points == round_points(own.announced, own.final, outcome.weather.rainfall)
 
+  // They're said to have learned just when a colleague spoke, and they beat their own map somewhere.
+  claim result.learning >= 0
+  claim (result.learning > 0)
+    == ((any other, card in outcome.cards { other != place and card.announced is not none })
+      and own.final is some(final)
+      and any town, odds in outcome.true_odds {
+        (final[town] - odds).abs() < (outcome.own_odds[place][town] - odds).abs()
+      })
+
   card = outcome.cards[place]
   Standing {
     name,
