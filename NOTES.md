@@ -31,7 +31,7 @@
 - The true odds are what someone who saw every storm would forecast, to the nearest percent. Both verdicts go by them and not by the weather, and neither earns points.
 - A final chance is overconfident if it gives rain, or a dry day, at least 75%, and that's at least 20 percentage points more than the true odds do. A round shows each presenter's worst, and a contest shows who had the most.
 - A presenter's own odds are what the storms on their own map give, worked out and rounded as the true odds are. At each town, they learned the percentage points by which their final chance is nearer to the true odds than their own odds are, or 0 if it's no nearer. A round's learning is the sum over the towns, and a contest's is the sum over its rounds.
-- Someone who announced nothing but gave a final forecast is judged on learning like anyone else. They learned 0 in a round in which they have no final forecast.
+- Someone who announced nothing but gave a final forecast is judged on learning like anyone else. They learned 0 in a round in which they have no final forecast, or in which no other presenter announced a forecast.
 - Whoever learned the most is named for each round and for the contest, as in `Learned the most: ann, who beat their own map by 26 percentage points.` If nobody learned more than 0, it's `Learned the most: nobody.`
 - Ties share a rank or a verdict.
 - When a contest ends, its players stay in the studio and can start another.

@@ -179,7 +179,8 @@ fn Model.score_round(edit self) {
   sky = @sky()
   weather = sky.move_storms(edit dice)
   odds = sky.true_odds()
-  speakers = @cast.filter(entrant => entrant.card.announced is not none).map(entrant => entrant.name)
+  speakers =
+    @cast.filter(entrant => entrant.card.announced is not none).map(entrant => entrant.name)
   for edit entrant in @cast {
     if not entrant.card.is_locked {
       entrant.card = Card { ..entrant.card, final: entrant.card.announced, is_locked: true }

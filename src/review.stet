@@ -24,6 +24,15 @@ pub fn overconfident_calls(card: Card, true_odds: Forecast) -> List<Call> {
     .sorted_by(call => -excess_confidence(call.chance, call.true_odds))
 }
 
+// Whether anyone but the presenter at this place announced a forecast, before their turn or after.
+pub fn has_colleague_spoken(cards: [Card], place: Size) -> Bool {
+  for other, card in cards {
+    if other != place and card.announced is not none { return true }
+  }
+
+  false
+}
+
 // How many percentage points nearer to the true odds a final forecast is than the presenter's own
 // odds, over the towns where it's nearer.
 pub fn learning(final: Forecast?, own_odds: Forecast, true_odds: Forecast) -> Int {

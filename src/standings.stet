@@ -16,7 +16,8 @@ pub fn of_round(name: Str, place: Size, outcome: Outcome) -> Standing {
   spec own = outcome.cards[place]
   claim result.points == round_points(own.announced, own.final, outcome.weather.rainfall)
 
-  // They're said to have learned just when a colleague spoke, and they beat their own map somewhere.
+  // They're said to have learned just when a colleague spoke, and they beat their own map
+  // somewhere.
   claim result.learning >= 0
   claim (result.learning > 0)
     == ((any other, card in outcome.cards { other != place and card.announced is not none })
@@ -29,7 +30,11 @@ pub fn of_round(name: Str, place: Size, outcome: Outcome) -> Standing {
   Standing {
     name,
     points: round_points(card.announced, card.final, outcome.weather.rainfall),
-    learning: review.learning(card.final, outcome.own_odds[place], outcome.true_odds),
+    learning: if review.has_colleague_spoken(outcome.cards, place) {
+      review.learning(card.final, outcome.own_odds[place], outcome.true_odds)
+    } else {
+      0
+    },
     overconfident: review.overconfident_calls(card, outcome.true_odds),
   }
 }
