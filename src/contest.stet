@@ -6,7 +6,7 @@ import ./board
 import ./chart
 import ./command { refusal }
 import ./mail { Mail }
-import ./round { Outcome, Round, keeps_its_word }
+import ./round { Outcome, Round, has_odds_of, keeps_its_word }
 import ./scoring { Forecast, round_points }
 import ./seed { Seed }
 import ./sky { Color, Sky }
@@ -36,6 +36,10 @@ pub type Contest {
   // The results are for the cards that were locked in.
   claim @outcome?.weather == @round.moved_weather()
   claim if @outcome is some(outcome) { outcome.cards == @round.all_cards() }
+  // Each presenter is judged by their own view of this round's map, before its storms moved.
+  claim if @outcome is some(outcome) {
+    has_odds_of(outcome, @round.whole_sky(), @presenters.map(presenter => presenter.jacket))
+  }
   claim every method {
     is_same_round(old self, self) or is_next_round(old self, self)
   }

@@ -15,6 +15,15 @@ pub data Outcome {
   own_odds: List<Forecast>,  // by the map that each presenter studied
 } where own_odds.size == cards.size
 
+// Whether these are the map's true odds, and the odds by each jacket's view of it.
+pub spec fn has_odds_of(outcome: Outcome, map: Sky, jackets: [Color]) -> Bool {
+  outcome.own_odds.size == jackets.size
+    and (if map.true_odds() returns odds { outcome.true_odds == odds })
+    and every place, jacket in jackets {
+      if map.seen_by(jacket).odds() returns odds { outcome.own_odds[place] == odds }
+    }
+}
+
 pub type Round { sky: Sky, cards: List<Card>, turns_taken: Size, weather: Weather? }
   claim @turns_taken <= @cards.size
   // Revisions come after all of the announcements.
@@ -126,6 +135,9 @@ pub fn Round.move_weather(edit self, edit dice: Rng, jackets: [Color]) -> Outcom
   claim (result is not none)
     == (old @weather is none and every card in old @cards { card.is_locked })
   claim if result is some(outcome) { outcome.cards == old @cards and @weather == outcome.weather }
+
+  // The odds that learning is judged by come from the map and the jackets alone.
+  claim if result is some(outcome) { has_odds_of(outcome, @sky, jackets) }
 
   // The weather comes from the map and the dice alone, so no forecast can sway it.
   claim before Sky.move_storms(map, rolled) {
