@@ -31,6 +31,8 @@ Part of a map looks like this. `R7` is a red storm with a 7 in 10 chance of last
 
 A chance earns 10,000 points less the square of its miss, so 70% earns 9,100 if it rains and 5,100 if it doesn't. The announced chance counts once, and the final one three times.
 
+Whoever beat their own map by the most percentage points learned the most. Your own odds are what the storms that you can see give, and each town counts by how much nearer your final chance is to the true odds than those are, or 0 if it's no nearer. A round counts only if a colleague announced a forecast, and the verdict earns no points. The server can't tell a lucky guess from listening, so a guess that comes nearer counts just as much.
+
 `--time-limit 90s` sets the time for each step, which is otherwise three minutes. `--seed 7` gives every contest the same maps, in place of new and secret ones. There are no accounts, and nothing is saved.
 
 ## What's proved

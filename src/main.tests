@@ -69,7 +69,9 @@ test "a typo, a blank line or a long line doesn't cost a player their seat" {
 
 test "the rules can be read without a seat" {
   with_server(() => {
-    expect send("visitor", "rules").contains("THE MAP has four towns")
+    rules = send("visitor", "rules")
+    expect rules.contains("THE MAP has four towns")
+    expect rules.contains("LEARNED THE MOST goes to whoever beat their own map")
   })
 }
 

@@ -41,4 +41,9 @@ pub const rules = """
   POINTS: A chance earns 10,000 less the square of its miss, so 70% earns 9,100
   if it rains and 5,100 if it doesn't. Your announcement counts once, and your
   final chance three times. On average, saying what you believe earns the most.
+
+  LEARNED THE MOST goes to whoever beat their own map by the most percentage
+  points, adding up each town where their final chance is nearer to the true
+  odds than the odds from their own map are. It earns no points, and a round
+  counts only if a colleague announced a forecast.
   """
