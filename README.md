@@ -35,6 +35,8 @@ Whoever beat their own map by the most percentage points learned the most. Your 
 
 `--time-limit 90s` sets the time for each step, which is otherwise three minutes. `--seed 7` gives every contest the same maps, in place of new and secret ones. There are no accounts, and nothing is saved.
 
+Nothing stops one person from taking two seats, and the second shows them their hidden storms. So the game is for people who trust each other. `--seed` is for practice, since every studio then gets the same maps.
+
 ## What's proved
 The proofs are about a contest, from the name and forecast that it's given to the messages that it writes. Reading commands, seating players, and carrying each message to its player's connection are only tested.
 
