@@ -56,4 +56,4 @@ The proofs are about a contest, from the name and forecast that it's given to th
 - src/model.tests is a plain version of a studio. Over long runs of random moves, each player has to be sent exactly what it says, and the same commands have to be refused. It works out own odds and learning for itself. It shares the real code's maps, true odds, table layout, test of overconfidence and naming of the winners, and doesn't have the words of a refusal.
 - Other tests cover each square of a map, that the results show every storm that lasted but for the jacket's, that no jacket misses more storms in the long run, that it rains as often as the true odds say, the verdicts on overconfidence and learning, and that a contest ends whatever its players do.
 - src/main.tests runs the server on a simulated network, with players who act at once, go quiet, stop reading or drop out. Two who type at once have to be sent what they would be if one had gone first. It covers the flags, and checks that with another seed, nothing that a presenter is sent before the weather moves is different but their own map.
-- test/contests.py plays 120 contests at once against the built server, and works out the odds and points for itself. test/full_server.py fills the server until it turns a player away, and test/full_memory.py checks that a full house of players who flood it and never read can't use up its memory.
+- test/contests.py plays 120 contests at once against the built server, and works out the odds, the points and who learned the most for itself, from the printed maps. test/full_server.py fills the server until it turns a player away, and test/full_memory.py checks that a full house of players who flood it and never read can't use up its memory.

@@ -1,8 +1,8 @@
 #!/usr/bin/env python3
 """Plays many whole contests at once against the built server, over real sockets.
 
-The bots know only what the `rules` command tells a player. They check the server's maps, true odds
-and points against their own, and that listening to colleagues pays.
+The bots know only what the `rules` command tells a player. They check the server's maps, true odds,
+points and verdicts on learning against their own, and that listening to colleagues pays.
 """
 import asyncio
 import os
@@ -16,7 +16,7 @@ WINDS = {"east": (3, 0), "west": (-3, 0), "south": (0, 3), "north": (0, -3)}
 
 class Bot:
     async def join(self, name, studio):
-        self.name, self.total = name, 0
+        self.name, self.total, self.total_learning = name, 0, {0}
         self.reader, self.writer = await asyncio.open_connection("127.0.0.1", PORT)
         self.send(f"join {name} {studio}")
         await self.read_through("walks in")
@@ -64,6 +64,32 @@ def points(chances, rain):
     return sum(10_000 - (chance - 100 * wet) ** 2 for chance, wet in zip(chances, rain))
 
 
+def learning(final, own_odds, true_odds):
+    """The amounts that may have been learned. There's one, unless some own odds end in a half."""
+    amounts = {0}
+    for chance, own, true in zip(final, own_odds, true_odds, strict=True):
+        nearest = {round(own - 1e-9), round(own + 1e-9)}
+        amounts = sums(amounts, {max(abs(n - true) - abs(chance - true), 0) for n in nearest})
+    return amounts
+
+
+def sums(first, second):
+    return {a + b for a in first for b in second}
+
+
+def check_learners(text, amounts_by_name):
+    line = text.splitlines()[-1]
+    verdict = re.fullmatch(
+        r"Learned the most: (?:nobody|(.*), who beat their own map by (\S+) percentage points?)\.",
+        line)
+    named = verdict[1].split(" and ") if verdict[1] else []
+    most = int(verdict[2].replace(",", "")) if named else 0
+    assert bool(named) == (most > 0) and set(named) <= set(amounts_by_name), line
+    for name, amounts in amounts_by_name.items():
+        is_right = most in amounts if name in named else min(amounts) < max(most, 1)
+        assert is_right, (line, amounts_by_name)
+
+
 def row(text, label):
     return re.search(rf"^{label}(?: \(\w+\))? +(.*)$", text, re.M)[1].split()
 
@@ -74,7 +100,8 @@ async def play_round(order):
     for bot in order:
         bot.map, text = await bot.read_map()
         wind = WINDS[re.search(r"3 squares (\w+)", text)[1]]
-        bot.said = [round(chance) for chance in odds(bot.map, wind)]
+        bot.own_odds = odds(bot.map, wind)
+        bot.said = [round(chance) for chance in bot.own_odds]
         whole_map |= bot.map
     assert len(whole_map) == 12
     for bot in order:
@@ -93,8 +120,12 @@ async def play_round(order):
         await bot.read_map()
         text = await bot.read_through("Learned the most")
         rain = [word == "RAIN" for word in row(text, "The weather")]
-        for shown, chance in zip(row(text, "The true odds"), odds(whole_map, wind), strict=True):
-            assert abs(int(shown[:-1]) - chance) <= 0.5 + 1e-9, text
+        true_odds = [int(shown[:-1]) for shown in row(text, "The true odds")]
+        for shown, chance in zip(true_odds, odds(whole_map, wind), strict=True):
+            assert abs(shown - chance) <= 0.5 + 1e-9, text
+        learned = {other.name: learning(final, other.own_odds, true_odds) for other in order}
+        check_learners(text, learned)
+        bot.total_learning = sums(bot.total_learning, learned[bot.name])
         earned = points(bot.said, rain) + 3 * points(final, rain)
         bot.total += earned
         assert row(text, bot.name)[4:] == [f"{earned:,}", f"{bot.total:,}"], text
@@ -117,6 +148,8 @@ async def play_contest(studio):
     for bot in bots:
         line = (await bot.read_through("Forecaster of the year")).splitlines()[-1]
         assert all((other.name in line) == (other.total == best) for other in bots), line
+        text = await bot.read_through("Learned the most")
+        check_learners(text, {other.name: other.total_learning for other in bots})
         bot.writer.close()
     return gain
 
