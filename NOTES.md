@@ -8,10 +8,12 @@
 5. I get one revision, and nobody sees it until the weather has moved.
 6. Nobody can hold up a contest by going quiet or leaving.
 7. With the same final forecast, what I announced never changes how much I'm said to have learned.
-8. Before the weather moves, I find out about my hidden storms only from what colleagues announce.
+8. Before the weather moves, I find out about my hidden storms only from what colleagues announce, computers included.
+9. A computer never cheats. Its forecasts depend only on its style, its own map and the announcements that it has heard, and never on a storm in its color, anyone's revision or the weather.
+10. A computer never keeps anyone waiting, and never takes my turn or my revision.
 
 ## Other rules
-- A name, of a player or a studio, is 1 to 12 ASCII letters or digits. Names and commands are read in lower case, and a chance may end in `%`.
+- A name, of a person or a studio, is 1 to 12 ASCII letters or digits. Names and commands are read in lower case, and a chance may end in `%`.
 - A command that's refused gets a line that begins `Sorry:`, and changes nothing. So does a line of over 256 bytes.
 - A reply never overtakes earlier news, and an unfinished line doesn't hold the news up.
 - Jackets go by order of arrival: red, green, blue, yellow, purple, orange. They stay the same for a whole contest.
@@ -24,7 +26,7 @@
 - A presenter who runs out of time, or has left, announces nothing and earns nothing for that. They can still give a final forecast if they're there. Without a revision, the announcement stands as the final.
 - The others are told when someone locks in, but not whether they revised.
 - Nothing stops one person from taking two seats. Each seat counts as a presenter of its own, in rule 8 too.
-- Nobody can join a studio during its contest, and that includes a player who lost their connection. The contest goes on with whoever is left, and those who left keep their place in the standings.
+- Nobody can join a studio during its contest, and that includes a player who lost their connection. The contest goes on while any person is left, and those who left keep their place in the standings. When the last person leaves, the studio is gone at once, with its computers and any contest.
 - The announcement is scored by the same rule as the final forecast, at a third of its weight.
 - "Better on average" means points, and not the chance of coming first.
 - The true odds are what someone who saw every storm would forecast, to the nearest percent. Both verdicts go by them and not by the weather, and neither earns points.
@@ -33,5 +35,12 @@
 - Someone who announced nothing but gave a final forecast is judged on learning like anyone else. They learned 0 in a round in which they have no final forecast, or in which no other presenter announced a forecast.
 - Whoever learned the most is named for each round and for the contest, as in `Learned the most: ann, who beat their own map by 26 percentage points.` If nobody learned more than 0, it's `Learned the most: nobody.`
 - Ties share a rank or a verdict.
-- When a contest ends, its players stay in the studio and can start another.
+- When a contest ends, its people and computers stay in the studio, and anyone can start another.
+- Anyone with a seat can invite a computer, or dismiss any of their studio's, while it has no contest on. The studio is told that it walks in or has left, as for a person. An invitation to a full studio is refused.
+- A computer's name is its style, a hyphen, and the lowest number from 1 that no computer in that studio has, whatever its style.
+- A computer is a presenter like any other for the three to six seats, jackets, the order, the number of rounds, points, ranks and both verdicts, and its announcement counts as a colleague's.
+- A computer's halves are rounded down. The highest chance that `careful` moves toward is the highest of the whole round, counting its own announcement and the later ones.
+- A computer announces as soon as its turn comes, and the computers lock in, in speaking order, as soon as the revisions open. People get the same messages as if a person had made each move, and still get the whole time for each step.
+- A computer needs no `next`, and nobody is told that it's ready. The results stay up until the people are ready, or the time runs out.
+- If someone joins a full studio that has no contest on, the computer that arrived last leaves, and then they walk in, last in the order. A studio of six people is full, and a join that's refused sends no computer away.
 - A visitor with no seat, or anyone partway through a line, is dropped after ten quiet minutes. When the server is full, a visitor who has typed nothing yet can be dropped within seconds to make room. A player is also dropped if they stop reading for a minute while the server is waiting to send, or if 64 KB of news is waiting for them.
