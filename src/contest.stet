@@ -5,7 +5,9 @@ import random
 import ./board
 import ./chart
 import ./command { refusal }
+import ./computer { Style }
 import ./mail { Mail }
+import ./member { Member }
 import ./round { Outcome, Round, has_odds_of, keeps_its_word }
 import ./scoring { Forecast, round_points }
 import ./seed { Seed }
@@ -14,6 +16,7 @@ import ./standings { Standing }
 
 data Presenter {
   name: Text,
+  style: Style?,  // none for a person
   jacket: Color,
   is_present: Bool = true,
   is_ready: Bool = false,
@@ -21,6 +24,9 @@ data Presenter {
 }
 
 fn Presenter.label(self) -> Text { "{@name} ({@jacket.name})" }
+
+// Only these presenters are told anything, or waited for.
+fn Presenter.is_connected(self) -> Bool { @is_present and @style is none }
 
 // There are as many rounds as presenters, so that each has every place in the speaking order once.
 pub type Contest {
@@ -107,25 +113,34 @@ spec fn points_due(contest: Contest, place: Int) -> Int {
   round_points(card.announced, card.final, outcome.weather.rainfall)
 }
 
-pub fn Contest.start(edit mail: Mail, names: [Text], seed: Seed, time_limit: Duration) -> Contest {
-  require 1 <= names.size <= Color.all.size
+pub fn Contest.start(
+  edit mail: Mail,
+  members: [Member],
+  seed: Seed,
+  time_limit: Duration,
+) -> Contest {
+  require 1 <= members.size <= Color.all.size
   claim result.seed == seed and result.time_limit == time_limit
-  claim seed.gives(1, names.size, result.round.whole_sky())
-  claim result.round_number == 1 and result.outcome is none and result.presenters.size == names.size
+  claim seed.gives(1, members.size, result.round.whole_sky())
+  claim result.round_number == 1
+    and result.outcome is none
+    and result.presenters.size == members.size
   claim opens_fairly(result)
   claim every i, presenter in result.presenters {
-    presenter.name == names[i]
+    presenter.name == members[i].name()
+      and presenter.style == members[i].style()
       and presenter.is_present
       and presenter.jacket == Color.all[i]
-      and presenter.total.name == names[i]
+      and presenter.total.name == presenter.name
       and presenter.total.points == 0
   }
 
-  presenters = List.filled_by(names.size, i => {
-    Presenter { name: names[i], jacket: Color.all[i], total: Standing { name: names[i] } }
+  presenters = List.filled_by(members.size, i => {
+    name = members[i].name()
+    Presenter { name, style: members[i].style(), jacket: Color.all[i], total: Standing { name } }
   })
 
-  round = seed.deal(1, names.size)
+  round = seed.deal(1, members.size)
   var contest = Contest { seed, time_limit, presenters, round_number: 1, round }
   contest.open_round(edit mail)
   contest
@@ -142,7 +157,7 @@ pub fn Contest.announce(edit self, edit mail: Mail, name: Str, forecast: Forecas
 
   place = @place_of(name)
   if not @round.announce(place, forecast) { fail refusal("Not now. {@prompt(place)}") }
-  @tell_all(edit mail, "{@presenters[place].label()} says: {board.sentence(forecast)}.")
+  @tell_announcement(edit mail, place, forecast)
   @call_speaker(edit mail)
 }
 
@@ -170,10 +185,7 @@ pub fn Contest.lock(edit self, edit mail: Mail, name: Str, revision: Forecast?) 
     else fail refusal("You announced nothing to keep. {@prompt(place)}")
 
   @lock_card(place, revision)
-  @tell_each(edit mail, listener => {
-    if listener == place { "Locked: {board.sentence(final)}." } else { "{name} has locked in." }
-  })
-
+  @tell_locked(edit mail, place, final)
   @finish_round_if_locked(edit mail)
 }
 
@@ -276,7 +288,8 @@ fn Contest.show_results(self, edit mail: Mail, place: Size, outcome: Outcome) {
   @tell(edit mail, place, "\n{@results_page(place, outcome)}\n")
 }
 
-// Gives the turn to the next presenter who's still here.
+// Gives the turn to the next person who's still here, or opens the revisions. The computers make
+// their moves on the way.
 fn Contest.call_speaker(edit self, edit mail: Mail) {
   claim if @round.speaker() is some(place) { @presenters[place].is_present }
   claim speaks_for_nobody(old self, self, :other)
@@ -284,16 +297,40 @@ fn Contest.call_speaker(edit self, edit mail: Mail) {
     card.is_locked == (old @round).all_cards()[place].is_locked
   }
 
-  while @round.speaker() is some(place) and not @presenters[place].is_present {
+  while @round.speaker() is some(place) and not @presenters[place].is_connected() {
     invariant speaks_for_nobody(old self, self, :other) and keeps_its_word(old @round, @round)
 
-    @pass_turn(edit mail, place)
+    if @presenters[place].style is some(style) {
+      @tell_all(edit mail, @on_air(place))
+      @announce_for_computer(edit mail, place, style)
+    } else {
+      @pass_turn(edit mail, place)
+    }
   }
 
   @restart_clock()
   if @round.speaker() is none { @tell_all(edit mail, "\n{@announcements()}\n") }
   @tell_each(edit mail, place => @prompt(place))
+  if @round.speaker() is none { @lock_in_computers(edit mail) }
 }
+
+fn Contest.announce_for_computer(edit self, edit mail: Mail, place: Size, style: Style) {
+  forecast = style.announcement(@own_odds(place))
+  if not @round.announce(place, forecast) { panic("a computer speaks only in its turn") }
+  @tell_announcement(edit mail, place, forecast)
+}
+
+// The weather can't be due yet, since no person has had the chance to revise.
+fn Contest.lock_in_computers(edit self, edit mail: Mail) {
+  for place in 0..@presenters.size {
+    style = @presenters[place].style else continue
+    final = style.final(@own_odds(place), @round.announcements())
+    @lock_card(place, final)
+    @tell_locked(edit mail, place, final)
+  }
+}
+
+fn Contest.own_odds(self, place: Size) -> Forecast { @round.view(@presenters[place].jacket).odds() }
 
 fn Contest.pass_turn(edit self, edit mail: Mail, speaker: Size) {
   if not @round.announce(speaker, none) { panic("only the speaker's turn is passed") }
@@ -357,7 +394,7 @@ fn Contest.finish_round_if_locked(edit self, edit mail: Mail) {
 fn Contest.next_round_if_ready(edit self, edit mail: Mail) {
   proved require @outcome is not none
 
-  if @presenters.all(presenter => presenter.is_ready or not presenter.is_present) {
+  if @presenters.all(presenter => presenter.is_ready or not presenter.is_connected()) {
     @next_round(edit mail)
   }
 }
@@ -379,7 +416,7 @@ fn Contest.next_round(edit self, edit mail: Mail) {
 // What this presenter can do now, or what they're waiting for.
 fn Contest.prompt(self, place: Size) -> Text {
   if @round.speaker() is some(speaker) {
-    if speaker != place { return "{@presenters[speaker].name} is on air." }
+    if speaker != place { return @on_air(speaker) }
     return "YOUR TURN. Type 'forecast A C D E', each town's % chance of rain. {@time_left()}"
   }
 
@@ -395,6 +432,8 @@ fn Contest.prompt(self, place: Size) -> Text {
 
   "IN PRIVATE: Type 'revise A C D E' to change your chances, or 'keep'. {@time_left()}"
 }
+
+fn Contest.on_air(self, speaker: Size) -> Text { "{@presenters[speaker].name} is on air." }
 
 fn Contest.time_left(self) -> Text {
   "[{max((@deadline - Clock.monotonic()).ms().ceil_div(1000), 0)}s]"
@@ -450,6 +489,17 @@ fn Contest.place_of(self, name: Str) -> Size {
     else panic("everyone in a studio is in its contest")
 }
 
+fn Contest.tell_announcement(self, edit mail: Mail, place: Size, forecast: Forecast) {
+  @tell_all(edit mail, "{@presenters[place].label()} says: {board.sentence(forecast)}.")
+}
+
+fn Contest.tell_locked(self, edit mail: Mail, place: Size, final: Forecast) {
+  name = @presenters[place].name
+  @tell_each(edit mail, listener => {
+    if listener == place { "Locked: {board.sentence(final)}." } else { "{name} has locked in." }
+  })
+}
+
 fn Contest.tell_all(self, edit mail: Mail, text: Str) { @tell_each(edit mail, _ => text) }
 
 fn Contest.tell_each(self, edit mail: Mail, text_for: fn(Size) -> Text) {
@@ -457,5 +507,5 @@ fn Contest.tell_each(self, edit mail: Mail, text_for: fn(Size) -> Text) {
 }
 
 fn Contest.tell(self, edit mail: Mail, place: Size, text: Str) {
-  if @presenters[place].is_present { mail.tell(@presenters[place].name, text) }
+  if @presenters[place].is_connected() { mail.tell(@presenters[place].name, text) }
 }

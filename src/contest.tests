@@ -1,4 +1,5 @@
 const cast: List<Text> = ["ann", "bob", "cat"]
+const people = cast.map(name => Member.person(name))
 
 // All that this presenter has been sent.
 fn Mail.text_for(self, name: Str) -> Text {
@@ -8,7 +9,7 @@ fn Mail.text_for(self, name: Str) -> Text {
 // What bob and cat see, up to the moment when the last of them locks in.
 fn seen_beside(revision: Forecast?) -> Text {
   var mail = Mail {}
-  var contest = Contest.start(edit mail, cast, Seed(7), 1m)
+  var contest = Contest.start(edit mail, people, Seed(7), 1m)
   for name in cast { contest.announce(edit mail, name, [50, 50, 50, 50]) }
   contest.lock(edit mail, "ann", revision)
   contest.look(edit mail, "bob")
@@ -26,7 +27,7 @@ test "a presenter is paid for their own forecasts, by the weather that's shown" 
   final: [Forecast; 3],
 ) {
   var mail = Mail {}
-  var contest = Contest.start(edit mail, cast, Seed(7), 1m)
+  var contest = Contest.start(edit mail, people, Seed(7), 1m)
   for i, name in cast { contest.announce(edit mail, name, announced[i]) }
   for i, name in reverse cast { contest.lock(edit mail, name, final[i]) }
 
@@ -53,7 +54,7 @@ fn Contest.play_round(edit self, edit mail: Mail) {
 
 test "each round has a map of its own" (seed: u64) {
   var mail = Mail {}
-  var contest = Contest.start(edit mail, cast, Seed(seed), 1m)
+  var contest = Contest.start(edit mail, people, Seed(seed), 1m)
   for _ in 0..2 {
     contest.play_round(edit mail)
     for name in cast { contest.get_ready(edit mail, name) }
@@ -72,10 +73,46 @@ test "each round has a map of its own" (seed: u64) {
 test "contests with the same seed and the same forecasts have different weather" {
   weathers = List.filled_by(5, _ => {
     var mail = Mail {}
-    var contest = Contest.start(edit mail, cast, Seed(7), 1m)
+    var contest = Contest.start(edit mail, people, Seed(7), 1m)
     contest.play_round(edit mail)
     contest.outcome?.weather
   })
 
   expect weathers.all(weather => weathers.count(other => other == weather) == 1)
+}
+
+const ann_between_computers: List<Member> = [
+  :computer(:careful, 1),
+  :person("ann"),
+  :computer(:sunny, 2),
+]
+
+// With seed 7, red's own odds are 47 0 27 79, and blue's are 81 0 53 53.
+test "a person is sent just what they would be if people had made the computers' moves" {
+  var mail = Mail {}
+  var contest = Contest.start(edit mail, ann_between_computers, Seed(7), 1m)
+  contest.announce(edit mail, "ann", [100, 1, 0, 80])
+
+  stand_ins = ann_between_computers.map(member => Member.person(member.name()))
+  var acted_mail = Mail {}
+  var acted = Contest.start(edit acted_mail, stand_ins, Seed(7), 1m)
+  acted.announce(edit acted_mail, "careful-1", [47, 0, 27, 79])
+  acted.announce(edit acted_mail, "ann", [100, 1, 0, 80])
+  acted.announce(edit acted_mail, "sunny-2", [40, 0, 26, 26])
+  acted.lock(edit acted_mail, "careful-1", [73, 0, 27, 79])
+  acted.lock(edit acted_mail, "sunny-2", none)
+
+  expect mail.letters == acted_mail.letters.filter(letter => letter.to == "ann")
+  expect contest.round == acted.round
+}
+
+test "the results stay up until the people are ready, and no computer is said to be" {
+  var mail = Mail {}, later = Mail {}
+  var contest = Contest.start(edit mail, ann_between_computers, Seed(7), 1m)
+  contest.announce(edit mail, "ann", [50, 50, 50, 50])
+  contest.lock(edit mail, "ann", none)
+  expect mail.text_for("ann").ends_with("Type 'next' when you're ready for round 2. [60s]\n")
+
+  contest.get_ready(edit later, "ann")
+  expect later.text_for("ann").starts_with("ann is ready.\n\n=== ROUND 2 OF 3 ===")
 }

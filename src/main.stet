@@ -9,7 +9,7 @@ import server/listener
 import ./contest { Contest }
 import ./round { Round }
 import ./seed { Seed }
-import ./sky { Sky }
+import ./sky { Sky, View }
 import ./state { Shared }
 import ./studio { Settings }
 import ./talk
@@ -27,13 +27,15 @@ data Options is cli.Cli {
 // confined to the functions whose claims say who is told, so that no other message can depend on a
 // storm. See secrecy.stet.
 claim never uses Sky.seen_by except [
+  Contest.announce_for_computer,
+  Contest.lock_in_computers,
   Contest.look,
   Contest.show_map,
   Contest.show_results,
   Round.move_weather,
 ]
 
-claim never uses Sky.true_odds except [Round.move_weather]
+claim never uses Sky.true_odds except [Round.move_weather, View.odds]
 claim never uses Sky.move_storms except [Round.move_weather]
 claim never uses Round.move_weather except [Contest.finish_round_if_locked]
 claim never uses Sky.new except [Seed.deal]

@@ -2,6 +2,7 @@
 import ./command { Action, refusal }
 import ./contest { Contest }
 import ./mail { Mail }
+import ./member { Member }
 import ./seed { Seed }
 
 const min_presenters = 3
@@ -77,7 +78,12 @@ fn Studio.act_off_air(edit self, edit mail: Mail, name: Str, action: Action) {
 
   seed = @settings.seed else Seed.random()
   mail.tell_each(@names, "{name} starts the contest.")
-  @contest = Contest.start(edit mail, @names, seed, @settings.time_limit)
+  @contest = Contest.start(
+    edit mail,
+    @names.map(each_name => Member.person(each_name)),
+    seed,
+    @settings.time_limit,
+  )
 }
 
 fn Studio.clear_finished_contest(edit self, edit mail: Mail) {
