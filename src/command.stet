@@ -1,4 +1,5 @@
 // Turns a line that a player typed into a command.
+import ./computer { Style }
 import ./scoring { Forecast, Percent }
 
 const max_name_size = 12
@@ -15,7 +16,15 @@ fn is_name(word: Str) -> Bool {
 pub type Command = join(name: Name, studio: Name) | act(Action) | rules | help | quit
 
 // What a player can do once they have a seat.
-pub type Action = start | look | forecast(Forecast) | revise(Forecast) | keep | next
+pub type Action =
+  | invite(Style)
+  | dismiss(Text)
+  | start
+  | look
+  | forecast(Forecast)
+  | revise(Forecast)
+  | keep
+  | next
 
 // Why a command wasn't carried out, in words for the player who sent it.
 pub data Refusal { reason: Text }
@@ -30,6 +39,11 @@ pub fn parse(line: Str) -> Command fails Refusal {
     ["join", name] => :join(parse_name(name), default_studio)
     ["join", name, studio] => :join(parse_name(name), parse_name(studio))
     ["join", ..] => fail refusal("Type 'join NAME', or 'join NAME STUDIO'.")
+    ["invite"] => :act(:invite(:careful))
+    ["invite", word] if Style.from_name(word) is some(style) => :act(:invite(style))
+    ["invite", ..] => fail refusal("Type 'invite sunny', 'invite stubborn' or 'invite careful'.")
+    ["dismiss", name] => :act(:dismiss(name))
+    ["dismiss", ..] => fail refusal("Type 'dismiss NAME', with a computer presenter's name.")
     ["start"] => :act(:start)
     ["look"] => :act(:look)
     ["forecast", ..] => :act(:forecast(parse_forecast(words[1..])))

@@ -33,3 +33,12 @@ test "every whole percentage is read as it was typed" (others: Forecast) {
     }
   }
 }
+
+expect parse("invite") == :act(:invite(:careful))
+expect parse("INVITE Sunny") == :act(:invite(:sunny))
+expect parse("Dismiss Stubborn-2") == :act(:dismiss("stubborn-2"))
+
+test "an invitation has at most a style, and a dismissal has one name" {
+  line = each("invite clever", "invite sunny-1", "invite sunny sunny", "dismiss", "dismiss a b")
+  expect parse(line) fails Refusal { .. }
+}

@@ -699,3 +699,100 @@ test "studios whose time is up at once all go on at once" {
     expect heard.all(text => text.starts_with("Time's up.\nDead air: ann"))
   })
 }
+
+// ann joins, and types each of these lines.
+fn with_ann_after(lines: [Str], scenario: fn()) {
+  with_server(() => {
+    _ = join("ann")
+    for line in lines { expect not send("ann", line).contains("Sorry") }
+    scenario()
+  })
+}
+
+// Whether the line gets a refusal, and nothing else.
+fn is_refused(connection: Str, line: Str) -> Bool {
+  reply = send(connection, line)
+  reply.starts_with("Sorry: ") and reply.count("\n") == 1
+}
+
+const can_start = "Anyone can type 'start' to begin.\n"
+
+test "a computer takes the lowest free number, and the last to arrive makes room for a person" {
+  with_ann_after(["invite"; 5], () => {
+    expect is_refused("ann", "invite")
+    stayers = "In the studio: ann, careful-1, careful-3, careful-4, careful-5"
+    expect send("ann", "dismiss careful-2") == "careful-2 has left. {stayers}.\n{can_start}"
+    expect send("ann", "invite sunny") == "sunny-2 walks in. {stayers}, sunny-2.\n{can_start}"
+
+    _ = receive("bob")
+    expect is_refused("bob", "join ann") and receive("ann") == ""
+    arrival = "bob walks in. {stayers}, bob.\n{can_start}"
+    expect join("bob") == arrival
+    expect receive("ann") == "sunny-2 has left. {stayers}.\n{can_start}{arrival}"
+    opening = send("bob", "start")
+    expect opening.contains("=== ROUND 1 OF 6 ===") and opening.contains("Your jacket is orange")
+  })
+}
+
+test "computers come and go only between contests, at the word of anyone with a seat" {
+  with_server(() => {
+    _ = receive("visitor")
+    for line in ["invite", "dismiss careful-1", "join careful-1"] {
+      expect is_refused("visitor", line)
+    }
+
+    for name in ["ann", "bob"] { _ = join(name) }
+    _ = send("ann", "invite")
+    _ = receive("bob")
+    for line in ["invite clever", "dismiss bob", "dismiss careful-2", "dismiss"] {
+      expect is_refused("ann", line)
+    }
+
+    left = send("bob", "dismiss careful-1")
+    expect left.starts_with("careful-1 has left. In the studio: ann, bob.\n")
+    expect receive("ann") == left and is_refused("ann", "start")
+
+    _ = send("ann", "invite")
+    expect send("ann", "start").contains("=== ROUND 1 OF 3 ===")
+    expect is_refused("ann", "invite") and is_refused("ann", "dismiss careful-1")
+  })
+}
+
+test "a contest goes on until the last person leaves, and then the studio is gone" {
+  with_ann_after(["invite"], () => {
+    _ = join("bob")
+    _ = send("bob", "start")
+    _ = send("ann", "quit")
+    expect receive("bob") == """
+      ann has left.
+      Dead air: ann gives no forecast.
+      careful-1 is on air.
+      careful-1 (green) says: Ashby 64%, Corfe 0%, Dover 36%, Elgin 76%.
+      YOUR TURN. Type 'forecast A C D E', each town's % chance of rain. [180s]
+
+      """
+
+    _ = send("bob", "quit")
+    expect join("cy").contains("cy walks in. In the studio: cy.\n")
+  })
+}
+
+test "no computer makes room during a contest" {
+  with_ann_after(["invite"; 5], () => {
+    _ = send("ann", "start")
+    expect join("bob").contains("Sorry: That studio is on air.") and receive("ann") == ""
+  })
+}
+
+test "of eight who join and invite at once, six get a seat, and no computer keeps one" {
+  with_server(() => {
+    replies = simulate(only: [], () => {
+      tasks.map_index(8, i => send("p{i}", "join p{i}\ninvite\ninvite sunny"))
+    })
+
+    expect replies.count(reply => reply.contains("That studio is full.")) == 2
+    seated = replies.find_where(reply => reply.contains("walks in")) else panic("nobody got in")
+    roll_call = send("p{seated}", "look").lines().last_items(2).join("\n")
+    expect roll_call.count(", ") == 5 and not roll_call.contains("-")
+  })
+}

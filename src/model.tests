@@ -6,6 +6,7 @@ import random
 import ./board
 import ./chart
 import ./command { Action }
+import ./computer { Style }
 import ./review
 import ./round { Card }
 import ./scoring { Forecast }
@@ -29,6 +30,7 @@ pub type Model {
   seed: u64,
   dice: u64,  // the seed of every round's dice
   pub readonly names: List<Text> = [],
+  computers: Map<Text, Style> = Map(),
   cast: List<Entrant> = [],  // in speaking order, and empty between contests
   round: Int = 0,
   turns: Int = 0,
@@ -41,7 +43,12 @@ pub fn Model.new(seed: u64, dice: u64) -> Model { Model { seed, dice } }
 
 // This and `act` return false for a command that has to be refused.
 pub fn Model.join(edit self, name: Str) -> Bool {
-  if not @cast.is_empty() or @names.has(name) or @names.size == 6 { return false }
+  if not @cast.is_empty() or @names.has(name) { return false }
+  if @names.size == 6 {
+    newest = @computers.keys().last() else return false
+    @leave(newest)
+  }
+
   @names.push(name)
   @tell_all("{name} walks in. {@roll_call()}")
   true
@@ -78,6 +85,13 @@ pub fn Model.act(edit self, name: Str, action: Action) -> Bool {
 
 pub fn Model.leave(edit self, name: Str) {
   @names.retain(other => other != name)
+  @computers.retain((other, _) => other != name)
+  if not @names.any(other => @is_person_here(other)) {
+    @names.clear()
+    @computers.clear()
+    @cast.clear()
+  }
+
   if @cast.is_empty() { return @tell_all("{name} has left. {@roll_call()}") }
   @tell_all("{name} has left.")
   @go_on_if_nobody_is_awaited()
@@ -93,6 +107,18 @@ pub fn Model.wait(edit self, seconds: Int) {
 fn Model.act_off_air(edit self, name: Str, action: Action) -> Bool {
   if action is :look {
     @tell(name, @roll_call())
+    return true
+  }
+
+  if action is :invite(style) and @names.size < 6 {
+    free = [1, 2, 3, 4, 5].filter(number => not @names.any(other => other.ends_with("-{number}")))
+    guest = "{style.name}-{free[0]}"
+    @computers[guest] = style
+    return @join(guest)
+  }
+
+  if action is :dismiss(guest) and @computers.has(guest) {
+    @leave(guest)
     return true
   }
 
@@ -130,7 +156,7 @@ pub fn Model.awaited(self) -> List<Text> {
   } else if @weather is none {
     @cast.filter(entrant => not entrant.card.is_locked)
   } else {
-    @cast.filter(entrant => not entrant.is_ready)
+    @cast.filter(entrant => not entrant.is_ready and not @computers.has(entrant.name))
   }
 
   owing.map(entrant => entrant.name).filter(name => @names.has(name))
@@ -172,6 +198,33 @@ fn Model.begin_step(edit self) {
   if @turns == @cast.size and @weather is none { @tell_all("\n{@announced()}\n") }
   @seconds_left = limit_seconds
   for i in 0..@cast.size { @tell(copy @cast[i].name, @prompt(i)) }
+  if @weather is not none { return }
+
+  // A computer types its command as soon as it's prompted.
+  for name in @awaited() {
+    if @computers.get(name) is some(style) { expect @act(name, @computers_move(name, style)) }
+  }
+}
+
+fn Model.computers_move(self, name: Str, style: Style) -> Action {
+  me = @cast.first_where(entrant => entrant.name == name) else panic("it's in the contest")
+  var chances = own_odds(@sky().seen_by(me.jacket))
+  if @turns < @cast.size {
+    if style is :sunny {
+      for edit chance in chances { chance = chance.floor_div(2) }
+    }
+
+    return :forecast(chances)
+  }
+
+  if style is not :careful { return :keep }
+  said = @cast.filter_map(entrant => entrant.card.announced)
+  for town in 0..4 {
+    highest = said.map(forecast => forecast[town]).max() else panic("it has announced")
+    chances[town] += (highest - chances[town]).floor_div(2)
+  }
+
+  :revise(chances)
 }
 
 fn Model.score_round(edit self) {
@@ -311,8 +364,10 @@ fn spelled_out(chances: Forecast) -> Text {
   "Ashby {chances[0]}%, Corfe {chances[1]}%, Dover {chances[2]}%, Elgin {chances[3]}%"
 }
 
+fn Model.is_person_here(self, name: Str) -> Bool { @names.has(name) and not @computers.has(name) }
+
 fn Model.tell(edit self, name: Str, text: Str) {
-  if @names.has(name) { @heard.get_or_insert(name, "").add("{text}\n") }
+  if @is_person_here(name) { @heard.get_or_insert(name, "").add("{text}\n") }
 }
 
 fn Model.tell_all(edit self, text: Str) {

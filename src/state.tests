@@ -14,3 +14,20 @@ test "an outbox that overflows ends with a goodbye, and takes no more" {
   outbox.add("two\n")
   expect outbox.is_last and outbox.text.ends_with("xYou fell too far behind. Goodbye.\n")
 }
+
+test "computers and their contest go with the last person" {
+  var state = State { settings: Settings { seed: none, time_limit: 1m } }, tx = Tx.for_test()
+  seat = Seat { studio: "main", name: "ann" }
+  state.join(edit tx, seat)
+  actions: List<Action> = [
+    :invite(:sunny),
+    :invite(:careful),
+    :start,
+    :forecast([1, 2, 3, 4]),
+    :keep,
+    :next,
+  ]
+  for action in actions[..each(1..=6)] { state.act(edit tx, seat, action) }
+  state.leave(edit tx, seat)
+  expect state.studios.is_empty() and state.outboxes.is_empty()
+}

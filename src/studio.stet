@@ -1,5 +1,6 @@
 // A studio is where presenters gather, and holds one contest at a time.
 import ./command { Action, refusal }
+import ./computer { Style }
 import ./contest { Contest }
 import ./mail { Mail }
 import ./member { Member }
@@ -13,45 +14,51 @@ pub data Settings { seed: Seed?, time_limit: Duration }
 
 pub type Studio {
   settings: Settings,
-  names: List<Text> = [],  // who is connected, in order of arrival
+  members: List<Member> = [],  // the computers and whoever is connected, in order of arrival
   contest: Contest? = none,
 }
-  claim @names.size <= max_presenters
+  claim @members.size <= max_presenters
 
 pub fn Studio.new(settings: Settings) -> Studio { Studio { settings } }
 
-pub fn Studio.is_empty(self) -> Bool { @names.is_empty() }
+// Computers don't keep a studio open.
+pub fn Studio.is_empty(self) -> Bool { @people().is_empty() }
 
 pub fn Studio.join(edit self, edit mail: Mail, name: Str) {
   if @contest is not none {
     fail refusal("That studio is on air. Pick another with 'join NAME STUDIO'.")
   }
 
-  if @names.has(name) {
+  if @members.has(:person(name)) {
     fail refusal("Someone in that studio already has that name.")
   }
 
-  if @names.size >= max_presenters {
-    fail refusal("That studio is full. Pick another with 'join NAME STUDIO'.")
+  // People come first, so the computer that arrived last gives up its seat.
+  if @members.size >= max_presenters {
+    at = @members.find_last_where(member => member is :computer(_, _))
+      else fail refusal("That studio is full. Pick another with 'join NAME STUDIO'.")
+
+    leaver = @members.remove(at)
+    @tell_departure(edit mail, leaver.name())
   }
 
-  @names.push(name)
-  mail.tell_each(@names, "{name} walks in. {@roll_call()}")
+  @walk_in(edit mail, :person(name))
 }
 
 pub fn Studio.leave(edit self, edit mail: Mail, name: Str) {
-  @names.retain(other => other != name)
+  @members.retain(member => member != :person(name))
   if edit @contest is some(contest) {
     contest.leave(edit mail, name)
     @clear_finished_contest(edit mail)
   } else {
-    mail.tell_each(@names, "{name} has left. {@roll_call()}")
+    @tell_departure(edit mail, name)
   }
 }
 
 pub fn Studio.act(edit self, edit mail: Mail, name: Str, action: Action) {
   edit contest = @contest else return @act_off_air(edit mail, name, action)
   match action {
+    :invite(_) | :dismiss(_) => fail refusal("Computers come and go only between contests.")
     :start => fail refusal("The contest has already started.")
     :look => contest.look(edit mail, name)
     :forecast(forecast) => contest.announce(edit mail, name, forecast)
@@ -72,31 +79,68 @@ pub fn Studio.enforce_deadline(edit self, edit mail: Mail) {
 }
 
 fn Studio.act_off_air(edit self, edit mail: Mail, name: Str, action: Action) {
-  if action is :look { return mail.tell(name, @roll_call()) }
-  if action is not :start { fail refusal("There's no contest on. {@next_step()}") }
-  if @names.size < min_presenters { fail refusal(@next_step()) }
+  match action {
+    :invite(style) => @invite(edit mail, style)
+    :dismiss(computer_name) => @dismiss(edit mail, computer_name)
+    :start => @start_contest(edit mail, name)
+    :look => mail.tell(name, @roll_call())
+    :forecast(_) | :revise(_) | :keep | :next =>
+      fail refusal("There's no contest on. {@next_step()}")
+  }
+}
+
+fn Studio.invite(edit self, edit mail: Mail, style: Style) {
+  if @members.size >= max_presenters { fail refusal("The studio is full.") }
+
+  var number = 1
+  while @members.any(member => member is :computer(_, taken) and taken == number) { number += 1 }
+  @walk_in(edit mail, :computer(style, number))
+}
+
+fn Studio.dismiss(edit self, edit mail: Mail, name: Str) {
+  at = @members.find_where(member => member is :computer(_, _) and member.name() == name)
+    else fail refusal("No computer presenter in this studio has that name.")
+
+  _ = @members.remove(at)
+  @tell_departure(edit mail, name)
+}
+
+fn Studio.walk_in(edit self, edit mail: Mail, member: Member) {
+  proved require @members.size < max_presenters
+
+  @members.push(member)
+  mail.tell_each(@people(), "{member.name()} walks in. {@roll_call()}")
+}
+
+fn Studio.tell_departure(self, edit mail: Mail, name: Str) {
+  mail.tell_each(@people(), "{name} has left. {@roll_call()}")
+}
+
+fn Studio.start_contest(edit self, edit mail: Mail, name: Str) {
+  if @members.size < min_presenters { fail refusal(@next_step()) }
 
   seed = @settings.seed else Seed.random()
-  mail.tell_each(@names, "{name} starts the contest.")
-  @contest = Contest.start(
-    edit mail,
-    @names.map(each_name => Member.person(each_name)),
-    seed,
-    @settings.time_limit,
-  )
+  mail.tell_each(@people(), "{name} starts the contest.")
+  @contest = Contest.start(edit mail, @members, seed, @settings.time_limit)
 }
 
 fn Studio.clear_finished_contest(edit self, edit mail: Mail) {
   if @contest is some(contest) and contest.is_over() {
     @contest = none
-    mail.tell_each(@names, "\n{@roll_call()}")
+    mail.tell_each(@people(), "\n{@roll_call()}")
   }
 }
 
-fn Studio.roll_call(self) -> Text { "In the studio: {@names.join(", ")}.\n{@next_step()}" }
+fn Studio.people(self) -> List<Text> {
+  @members.filter(member => member is :person(_)).map(member => member.name())
+}
+
+fn Studio.roll_call(self) -> Text {
+  "In the studio: {@members.map(member => member.name()).join(", ")}.\n{@next_step()}"
+}
 
 fn Studio.next_step(self) -> Text {
-  missing = min_presenters - @names.size
+  missing = min_presenters - @members.size
   if missing <= 0 { return "Anyone can type 'start' to begin." }
   "Waiting for {missing.with_noun("more presenter", "more presenters")}."
 }

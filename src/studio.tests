@@ -24,10 +24,10 @@ test "whatever players do, the contest ends, and no map shows its reader's color
   for step in steps {
     if studio.contest is none or studio.is_empty() { break }
     match step {
-      :act(player, action) => if studio.names.has("p{player}") {
+      :act(player, action) => if studio.people().has("p{player}") {
         studio.act(edit mail, "p{player}", action) catch Refusal(_) {}
       }
-      :leave(player) => if studio.names.has("p{player}") { studio.leave(edit mail, "p{player}") }
+      :leave(player) => if studio.people().has("p{player}") { studio.leave(edit mail, "p{player}") }
       :time_passes => studio.wait_a_minute(edit mail)
     }
   }
@@ -40,7 +40,7 @@ test "whatever players do, the contest ends, and no map shows its reader's color
     heard = mail.letters.filter(letter => letter.to == name).map(letter => letter.text).join("")
     expect not map_rows(heard).is_empty()
     expect map_rows(heard).all(row => not row.contains(Color.all[i].letter))
-    if studio.names.has(name) {
+    if studio.people().has(name) {
       expect heard.count("THE STORMS MOVE") >= cast.size and heard.count("FINAL STANDINGS") == 1
     }
   }
@@ -91,14 +91,15 @@ LoadedDice is Random {
 }
 
 // Makes 600 random moves in a studio and in the model, and compares what everyone is sent after
-// each. Returns the number of contests that somebody saw to the end.
-fn play_beside_model(seed: u64, luck: u64) -> Int {
+// each. There are `crowd` people who may join. Returns the number of contests that somebody saw to
+// the end.
+fn play_beside_model(seed: u64, luck: u64, crowd: Int = 7) -> Int {
   var studio = Studio(Settings { seed: Seed(seed), time_limit: 1s * limit_seconds })
   var model = Model(seed, luck), rng = random.new(luck), finished = 0
   with Random = LoadedDice { seed: luck } {
     for _ in 0..600 {
       var mail = Mail {}
-      make_random_move(edit studio, edit mail, edit model, edit rng)
+      make_random_move(edit studio, edit mail, edit model, edit rng, crowd)
 
       var heard = Map<Text, Text>()
       for letter in mail.letters { heard.get_or_insert(letter.to, "").add(letter.text) }
@@ -110,9 +111,15 @@ fn play_beside_model(seed: u64, luck: u64) -> Int {
   finished
 }
 
-fn make_random_move(edit studio: Studio, edit mail: Mail, edit model: Model, edit rng: Rng) {
+fn make_random_move(
+  edit studio: Studio,
+  edit mail: Mail,
+  edit model: Model,
+  edit rng: Rng,
+  crowd: Int,
+) {
   // Half of the moves are by someone who's being waited for, or a contest would seldom get far.
-  anyone = "p{rng.below(7)}"
+  anyone = "p{rng.below(crowd)}"
   name = if rng.chance(0.5) { rng.choice(model.awaited()) else anyone } else { anyone }
   roll = rng.below(100)
   if roll < 6 {
@@ -124,12 +131,18 @@ fn make_random_move(edit studio: Studio, edit mail: Mail, edit model: Model, edi
     expect is_accepted(() => studio.join(edit mail, name)) == model.join(name)
   } else if roll < 7 {
     studio.leave(edit mail, name)
+    if studio.is_empty() { studio = Studio(studio.settings) }  // The server would drop it.
     model.leave(name)
   } else {
     var chances: Forecast = [0; 4]
     for edit chance in chances { chance = rng.between(0, 100) }
     actions: [Action; 6] = [:start, :look, :forecast(chances), :revise(chances), :keep, :next]
-    action = actions[rng.below(6)]
+    action: Action = match roll {
+      7..=18 => :invite(Style.all[roll % 3])
+      19..=26 => :dismiss(model.names.get(rng.below(6)) else "careful-2")
+      else => actions[rng.below(6)]
+    }
+
     expect is_accepted(() => studio.act(edit mail, name, action)) == model.act(name, action)
   }
 }
@@ -143,6 +156,16 @@ test "every player is sent just what the plain model says" (seed: u64, luck: u64
   _ = play_beside_model(seed, luck)
 }
 
-test "the random moves reach the end of many contests" {
-  expect List.filled_by(20, i => play_beside_model(7, u64(i))).sum() >= 20
+// A crowd of seven soon takes all of the computers' seats.
+test "a few people who play with computers are sent just what the plain model says" (
+  seed: u64,
+  luck: u64,
+  last_player: Player,
+) {
+  _ = play_beside_model(seed, luck, crowd: last_player + 1)
+}
+
+test "the random moves reach the end of many contests, even with too few people" {
+  crowd = each(1, 2, 7)
+  expect List.filled_by(20, i => play_beside_model(7, u64(i), crowd)).sum() >= 20
 }
