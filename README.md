@@ -1,6 +1,6 @@
 # The Vanishing Forecaster
 
-A forecasting contest for three to six players, served over TCP. Everyone studies the same weather map, but can't see the storms in the color of their own jacket. In turn they announce a chance of rain for four towns, then each gets one private revision, and the storms move. Honest odds earn the most, and the results show who was overconfident and who learned the most from colleagues.
+A forecasting contest for three to six presenters, served over TCP. Computers can fill all of the seats but one. Everyone studies the same weather map, but can't see the storms in the color of their own jacket. In turn they announce a chance of rain for four towns, then each gets one private revision, and the storms move. Honest odds earn the most, and the results show who was overconfident and who learned the most from colleagues.
 
 ## Playing
 Build the server and start it:
@@ -13,7 +13,8 @@ Each player connects with any line-by-line client, such as `nc 127.0.0.1 9000`, 
 | Command | What it does |
 |-|-|
 | `join ann`, `join ann upstairs` | Takes a seat in the studio `main`, or in one that you name. Each studio has its own contest |
-| `start` | Begins a contest, once three to six have joined. It has a round for each player |
+| `invite`, `invite sunny`, `dismiss sunny-1` | Seats a computer presenter, or sends one away, while there's no contest on |
+| `start` | Begins a contest, once there are three to six presenters. It has a round for each of them |
 | `forecast 70 5 40 90` | In your turn, announces the chances for Ashby, Corfe, Dover and Elgin |
 | `revise 80 5 55 90`, `keep` | Once all have spoken, locks in your final chances in private |
 | `next` | Goes on to the next round, once you've read the results |
@@ -36,6 +37,22 @@ Whoever beat their own map by the most percentage points learned the most. Your 
 `--time-limit 90s` sets the time for each step, which is otherwise three minutes. `--seed 7` gives every contest the same maps, in place of new and secret ones. There are no accounts, and nothing is saved.
 
 Nothing stops one person from taking two seats, and the second shows them their hidden storms. So the game is for people who trust each other. `--seed` is for practice, since every studio then gets the same maps.
+
+## Playing alone
+Connect, take a seat and invite two or more computer presenters:
+
+    join ann
+    invite sunny
+    invite careful
+    start
+
+| Style | It announces | Its final chance |
+|-|-|-|
+| `sunny`, the easiest to beat | Half of its own odds, rounded down | The same |
+| `stubborn` | Its own odds | The same |
+| `careful`, which a plain `invite` seats | Its own odds | Halfway from those to the highest chance announced for that town in the round, rounded down |
+
+A computer wears a jacket, misses the storms in its color and is scored like anyone else. It moves at once, so the contest goes at your pace. If someone joins a full studio between contests, the computer that arrived last gives up its seat. To practice apart from others, name a studio, as in `join ann practice`.
 
 ## What's proved
 The proofs are about a contest, from the name and forecast that it's given to the messages that it writes. Reading commands, seating players, and carrying each message to its player's connection are only tested.

@@ -3,6 +3,7 @@ import tasks
 import server/scenarios { checkpoint, close, send_sigterm, wait, write_bytes, write_bytes_until }
 
 import ./chart
+import ./computer { Style }
 import ./sky { Color, Sky }
 
 with scenarios
@@ -22,6 +23,8 @@ fn send(connection: Str, line: Str) -> Text {
 fn receive(connection: Str) -> Text { write_bytes(connection, "", 200ms).bytes().utf8_lossy() }
 
 fn join(name: Str) -> Text { send(name, "join {name}") }
+
+const invite_hint = "Type 'invite' to add a computer presenter."
 
 test "players hear who comes and goes in their own studio" {
   with_server(() => {
@@ -75,6 +78,14 @@ test "the rules can be read without a seat" {
   })
 }
 
+test "the help has both commands for computers, and the rules have each style" {
+  with_server(() => {
+    help = send("visitor", "help")
+    expect help.contains("\ninvite [STYLE] ") and help.contains("\ndismiss NAME ")
+    expect send("visitor", "rules").contains("\n  {each(Style.all).name.pad_end(10)}announces ")
+  })
+}
+
 test "a quiet visitor is dropped, and a quiet player isn't" {
   with_server(() => {
     _ = receive("visitor")
@@ -125,7 +136,7 @@ test "news gets through at any point in a line, and the line gets one reply once
       == if sizes.sum() + "look".size > 256 {
         "Sorry: That line is too long.\n"
       } else {
-        "In the studio: ann.\nWaiting for 2 more presenters.\n"
+        "In the studio: ann.\nWaiting for 2 more presenters. {invite_hint}\n"
       }
 
     expect send("ann", "look").starts_with("In the studio: ann.")
@@ -139,8 +150,10 @@ fn make_news(visits: Int) -> Text {
     name = "visitor{visit.zero_pad(5)}"
     expect write_bytes(name, "join {name}\nquit\n", 1s).is_closed()
     close(name)
-    news.add("{name} walks in. In the studio: ann, {name}.\nWaiting for 1 more presenter.\n")
-    news.add("{name} has left. In the studio: ann.\nWaiting for 2 more presenters.\n")
+    news.add(
+      "{name} walks in. In the studio: ann, {name}.\nWaiting for 1 more presenter. {invite_hint}\n"
+    )
+    news.add("{name} has left. In the studio: ann.\nWaiting for 2 more presenters. {invite_hint}\n")
   }
 
   news
@@ -150,7 +163,7 @@ fn make_news(visits: Int) -> Text {
 test "a player who falls behind gets all of the news when they catch up" {
   with_server(() => {
     _ = join("ann")
-    news = make_news(700)
+    news = make_news(450)
     expect 100_000 < news.size < 128 << 10
     expect receive("ann") == news
     expect send("ann", "look").starts_with("In the studio: ann.")
@@ -206,7 +219,7 @@ test "a contest needs three presenters, and nobody joins it halfway" {
     expect send("ann", "start").ends_with("Sorry: Take a seat first, with 'join NAME'.\n")
     _ = join("ann")
     _ = join("bob")
-    expect send("bob", "start") == "Sorry: Waiting for 1 more presenter.\n"
+    expect send("bob", "start") == "Sorry: Waiting for 1 more presenter. {invite_hint}\n"
     expect send("bob", "forecast 1 2 3 4").starts_with("Sorry: There's no contest on.")
     _ = join("cat")
     expect send("cat", "start").contains("=== ROUND 1 OF 3 ===")

@@ -8,6 +8,8 @@ pub const welcome = """
 
 pub const help = """
   join NAME [STUDIO]    take a seat, in the studio 'main' unless you name one
+  invite [STYLE]        add a computer: sunny, stubborn or careful (the default)
+  dismiss NAME          send a computer presenter away
   start                 begin a contest, once the studio has three to six players
   forecast A C D E      in your turn, announce each town's chance of rain
   revise A C D E        once all have spoken, lock in new chances in private
@@ -46,4 +48,11 @@ pub const rules = """
   points, adding up each town where their final chance is nearer to the true
   odds than the odds from their own map are. It earns no points, and a round
   counts only if a colleague announced a forecast.
+
+  COMPUTER PRESENTERS can fill empty seats, and can't see their own color either.
+  Each works out its own odds from its own map. Town by town, and rounding down:
+    sunny     announces half of its own odds, and keeps that. It's the easiest.
+    stubborn  announces its own odds, and keeps them.
+    careful   announces its own odds, and revises to halfway between those and
+              the highest chance that anyone announced in the round.
   """

@@ -352,8 +352,8 @@ fn Model.prompt(self, me: Int) -> Text {
 
 fn Model.roll_call(self) -> Text {
   next_step = match @names.size {
-    1 => "Waiting for 2 more presenters."
-    2 => "Waiting for 1 more presenter."
+    1 => "Waiting for 2 more presenters. Type 'invite' to add a computer presenter."
+    2 => "Waiting for 1 more presenter. Type 'invite' to add a computer presenter."
     else => "Anyone can type 'start' to begin."
   }
 

@@ -142,5 +142,6 @@ fn Studio.roll_call(self) -> Text {
 fn Studio.next_step(self) -> Text {
   missing = min_presenters - @members.size
   if missing <= 0 { return "Anyone can type 'start' to begin." }
-  "Waiting for {missing.with_noun("more presenter", "more presenters")}."
+  awaited = missing.with_noun("more presenter", "more presenters")
+  "Waiting for {awaited}. Type 'invite' to add a computer presenter."
 }
