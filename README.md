@@ -61,9 +61,12 @@ The proofs are about a contest, from the name and forecast that it's given to th
 - **You're paid for your own forecasts, by that rule.** What you announce or lock in goes on your own card. Your total starts at 0, and changes only as the weather moves, by what that card earns. Printing the points and ranking them are only tested.
 - **With the same final forecast, what you announced doesn't change what you learned in a round.** It's more than 0 just when a colleague announced a forecast, and your final is nearer to the true odds than your own odds are at some town. Your own odds come from your own view of that round's map, and learning earns no points. Working out odds from storms, the number of percentage points, adding up the rounds and naming who has the most are only tested.
 - **A presenter's view of the map has no storm in their jacket's color,** and has all of the others. The opening map, `look` and the results each use their reader's own view, and are addressed to nobody else. Drawing the view is only tested.
-- **Before the weather moves, the opening map and `look` give away no secret.** Each is the same, to the letter, whatever the seed, the storms hidden from its reader and anyone's revision are. The compiler checks that no other message, apart from the results, calls a function that reads the storms. src/main.stet lists those functions, and a new one can't be called until it's allowed in package.stet. Making a map's storms public or printable would get around that, and only tests would notice. How long a reply takes isn't covered.
+- **Before the weather moves, the opening map and `look` give away no secret.** Each is the same, to the letter, whatever the seed, the storms hidden from its reader and anyone's revision are. The compiler checks that no other message, apart from the results and a computer's two moves, calls a function that reads the storms. src/main.stet lists those functions, and a new one can't be called until it's allowed in package.stet. Making a map's storms public or printable would get around that, and only tests would notice. How long a reply takes isn't covered.
 - **A round takes announcements one at a time, in order, and then one revision each.** Your announcement is accepted in your turn, and your revision once all have spoken. At any other time they're refused, and change nothing. An announcement or a locked forecast never changes, and the weather moves once, after every forecast is locked. That you hear the earlier forecasts is only tested.
-- **Nobody speaks for you.** You lose your turn or your revision only if you've left, or the time for that step has run out. Even then no forecast is made up for you: your turn passes in silence, or your announcement stands.
+- **Nobody speaks for you.** You lose your turn or your revision only if you've left, or the time for that step has run out. Even then no forecast is made up for you: your turn passes in silence, or your announcement stands. No computer takes your turn, your revision or your place in a contest.
+- **A computer never cheats.** Its announcement and its final forecast are just what the table of styles gives, from its own view of that round's map and the round's announcements. So no storm in its color, revision or weather plays a part. Working out its own odds from that view is only tested.
+- **A computer's moves give away only its announcement.** In its turn it sends just that line, and when it locks in you're told only that it has.
+- **Nobody waits for a computer.** Once a contest has started, and after each move, departure or deadline, it isn't a computer's turn and none has a revision to make. While any person is there, one of them has the turn, a revision to make or results to finish reading.
 - **A round gives out no revision before its weather moves.** Until then, when you lock in, the others are told only that you have.
 - **Each round has the map that the seed gives for its number, and fresh dice.** The weather comes from that map and those dice alone, so neither a forecast nor the seed can sway the dice. The compiler checks that once the seed has been read, no message can hold its number. That the rounds' maps differ, and that the storms move by the odds that players are told, are only tested.
 - **Nobody can buy time.** The clock restarts only when a turn has been taken, the weather has moved or a round has begun, and a contest that's found to be overdue always moves on. The time that a step is given, finding the overdue contests, and that nobody waits for those who have left are only tested.

@@ -1,10 +1,14 @@
 // How a computer presenter forecasts. It's given only its own odds and the round's announcements.
 import arrays
-import ./scoring { Forecast, Percent }
+import ./scoring { Forecast, town_count }
 
 pub type Style = sunny | stubborn | careful
 
 pub fn Style.announcement(self, own_odds: Forecast) -> Forecast uses nothing {
+  claim every town, odds in own_odds {
+    result[town] == if self is :sunny { odds / 2 } else { odds }
+  }
+
   match self {
     :sunny => arrays.map(own_odds, odds => odds / 2)
     :stubborn | :careful => own_odds
@@ -13,10 +17,28 @@ pub fn Style.announcement(self, own_odds: Forecast) -> Forecast uses nothing {
 
 // `heard` is what was said in each of the round's turns.
 pub fn Style.final(self, own_odds: Forecast, heard: [Forecast?]) -> Forecast uses nothing {
+  claim if self is :careful {
+    every town, odds in own_odds { is_halfway_to_highest(result[town], odds, heard, town) }
+  } else {
+    result == @announcement(own_odds)
+  }
+
   match self {
     :sunny | :stubborn => @announcement(own_odds)
     :careful => halfway_to_highest(own_odds, heard)
   }
+}
+
+spec fn is_halfway_to_highest(chance: Int, odds: Int, heard: [Forecast?], town: Int) -> Bool {
+  require 0 <= town < town_count
+
+  chance >= odds
+    and (every said in heard {
+      if said is some(chances) { chance >= (odds + chances[town]) / 2 }
+    })
+    and (chance == odds or any said in heard {
+      said is some(chances) and chance == (odds + chances[town]) / 2
+    })
 }
 
 fn halfway_to_highest(own_odds: Forecast, heard: [Forecast?]) -> Forecast {

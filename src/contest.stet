@@ -1,5 +1,5 @@
 // Runs a contest: it takes the presenters' moves to the round, and tells them what happens.
-part fairness, secrecy
+part fair_play, fairness, secrecy
 
 import random
 import ./board
@@ -58,6 +58,9 @@ pub type Contest {
   claim every pub method except [announce, lock, leave, enforce_deadline] {
     speaks_for_nobody(old self, self, :other)
   }
+  claim every pub method {
+    if computers_play_fair(old self) { computers_play_fair(self) }
+  }
 
 // A turn has been taken, the weather has moved or a round has begun.
 spec fn has_moved_on(was: Contest, now: Contest) -> Bool {
@@ -102,6 +105,7 @@ spec fn is_next_round(was: Contest, now: Contest) -> Bool {
 
 spec fn is_carried_over(was: Presenter, now: Presenter, gain: Int) -> Bool {
   now.name == was.name
+    and now.style == was.style
     and now.jacket == was.jacket
     and now.total.name == was.total.name
     and now.total.points == was.total.points + gain
@@ -125,7 +129,7 @@ pub fn Contest.start(
   claim result.round_number == 1
     and result.outcome is none
     and result.presenters.size == members.size
-  claim opens_fairly(result)
+  claim opens_fairly(result) and computers_play_fair(result)
   claim every i, presenter in result.presenters {
     presenter.name == members[i].name()
       and presenter.style == members[i].style()
@@ -252,6 +256,7 @@ pub fn Contest.enforce_deadline(edit self, edit mail: Mail) {
       invariant keeps_its_word(old @round, @round) and @round.speaker() is none
       invariant every done in 0..place { @round.all_cards()[done].is_locked }
       invariant speaks_for_nobody(old self, self, :time_ran_out)
+      invariant if computers_play_fair(old self) { no_computer_cheats(self) }
 
       @let_announcement_stand(place)
     }
@@ -266,7 +271,8 @@ fn Contest.restart_clock(edit self) { @deadline = Clock.monotonic() + @time_limi
 
 fn Contest.open_round(edit self, edit mail: Mail) {
   proved require @round.turns() == 0
-  claim opens_fairly(self) and @presenters == old @presenters
+  proved require @outcome is none and every presenter in @presenters { not presenter.is_ready }
+  claim opens_fairly(self) and computers_play_fair(self) and @presenters == old @presenters
 
   labels = @presenters.map(presenter => presenter.label())
   order = labels.chunks(3).map(line => line.join(", ")).join(",\n       ")
@@ -291,14 +297,19 @@ fn Contest.show_results(self, edit mail: Mail, place: Size, outcome: Outcome) {
 // Gives the turn to the next person who's still here, or opens the revisions. The computers make
 // their moves on the way.
 fn Contest.call_speaker(edit self, edit mail: Mail) {
-  claim if @round.speaker() is some(place) { @presenters[place].is_present }
+  claim if @round.speaker() is some(place) { is_person_here(@presenters[place]) }
+  claim computers_have_moved(self)
+  claim if no_computer_cheats(old self) { no_computer_cheats(self) }
   claim speaks_for_nobody(old self, self, :other)
   claim every place, card in @round.all_cards() {
-    card.is_locked == (old @round).all_cards()[place].is_locked
+    if @presenters[place].style is none {
+      card.is_locked == (old @round).all_cards()[place].is_locked
+    }
   }
 
   while @round.speaker() is some(place) and not @presenters[place].is_connected() {
     invariant speaks_for_nobody(old self, self, :other) and keeps_its_word(old @round, @round)
+    invariant if no_computer_cheats(old self) { no_computer_cheats(self) }
 
     if @presenters[place].style is some(style) {
       @tell_all(edit mail, @on_air(place))
@@ -315,6 +326,15 @@ fn Contest.call_speaker(edit self, edit mail: Mail) {
 }
 
 fn Contest.announce_for_computer(edit self, edit mail: Mail, place: Size, style: Style) {
+  proved require place < @presenters.size and @presenters[place].style == style
+  claim if no_computer_cheats(old self) { no_computer_cheats(self) }
+
+  // All that anyone is told of its map is its announcement.
+  claim before Mail.tell(_, _, text) {
+    last Style.announcement returned said
+      and text == "{(old @presenters)[place].label()} says: {board.sentence(said)}."
+  }
+
   forecast = style.announcement(@own_odds(place))
   if not @round.announce(place, forecast) { panic("a computer speaks only in its turn") }
   @tell_announcement(edit mail, place, forecast)
@@ -322,7 +342,29 @@ fn Contest.announce_for_computer(edit self, edit mail: Mail, place: Size, style:
 
 // The weather can't be due yet, since no person has had the chance to revise.
 fn Contest.lock_in_computers(edit self, edit mail: Mail) {
+  proved require @round.speaker() is none
+  claim computers_have_moved(self) and speaks_for_nobody(old self, self, :other)
+  claim if no_computer_cheats(old self) { no_computer_cheats(self) }
+  claim every place, presenter in @presenters {
+    if presenter.style is none { @round.all_cards()[place] == (old @round).all_cards()[place] }
+  }
+
+  // Nobody is told a computer's final forecast, or anything else about its map.
+  claim before Mail.tell(_, _, text) {
+    any presenter in old @presenters { text == "{presenter.name} has locked in." }
+  }
+
   for place in 0..@presenters.size {
+    invariant keeps_its_word(old @round, @round) and @round.speaker() is none
+    invariant if no_computer_cheats(old self) { no_computer_cheats(self) }
+    invariant every other, presenter in @presenters {
+      if presenter.style is none {
+        @round.all_cards()[other] == (old @round).all_cards()[other]
+      } else {
+        other >= place or @round.all_cards()[other].is_locked
+      }
+    }
+
     style = @presenters[place].style else continue
     final = style.final(@own_odds(place), @round.announcements())
     @lock_card(place, final)
@@ -350,6 +392,14 @@ fn Contest.finish_round_if_locked(edit self, edit mail: Mail) {
   claim is_same_round(old self, self) and speaks_for_nobody(old self, self, :other)
   claim @time_limit == old @time_limit
     and (@deadline == old @deadline or has_moved_on(old self, self))
+  claim if no_computer_cheats(old self) and computers_have_moved(old self) {
+    no_computer_cheats(self) and computers_have_moved(self)
+  }
+
+  claim @round.turns() == (old @round).turns()
+  claim every place, presenter in @presenters {
+    presenter.is_ready == (old @presenters)[place].is_ready
+  }
 
   // Once everyone who's still here has locked in, nobody else is waited for.
   claim if (old @round).speaker() is none and every place, presenter in old @presenters {
@@ -401,7 +451,7 @@ fn Contest.next_round_if_ready(edit self, edit mail: Mail) {
 
 fn Contest.next_round(edit self, edit mail: Mail) {
   proved require @outcome is not none
-  claim is_next_round(old self, self)
+  claim is_next_round(old self, self) and computers_play_fair(self)
   claim speaks_for_nobody(old self, self, :other)
 
   for edit presenter in @presenters { presenter.is_ready = false }

@@ -1,8 +1,9 @@
 // Proves that a presenter learns nothing of the storms in their color, or of anyone's revision,
-// before the weather moves. Nothing calls this code.
+// before the weather moves, but for what colleagues announce. Nothing calls this code.
 //
-// Only `look` and `show_map` can read the storms by then, as the claims in main.stet say, and each
-// writes to just one presenter. Here each is run on two contests with different secrets.
+// Only `look`, `show_map` and a computer's two moves can read the storms by then, as the claims in
+// main.stet say. A computer's moves claim the very words that they send. The other two each write
+// to just one presenter, and here each is run on two contests with different secrets.
 part of contest
 
 // Two contests whose weather hasn't moved. They may differ in their seeds, in their revisions, and
