@@ -55,7 +55,7 @@ Connect, take a seat and invite two or more computer presenters:
 A computer wears a jacket, misses the storms in its color and is scored like anyone else. It moves at once, so the contest goes at your pace. If someone joins a full studio between contests, the computer that arrived last gives up its seat. To practice apart from others, name a studio, as in `join ann practice`.
 
 ## What's proved
-The proofs are about a contest, from the name and forecast that it's given to the messages that it writes. Reading commands, seating players, and carrying each message to its player's connection are only tested.
+The proofs are about a contest, from the name and forecast that it's given to the messages that it writes. Reading commands, seating people and computers, and carrying each message to its player's connection are only tested.
 
 - **Honest odds earn the most.** Whatever you believe, even if it isn't a whole percentage, a chance that's nearer to it earns more on average. That holds for each town, announced or final, whatever your other chances are. Giving no forecast never earns more.
 - **You're paid for your own forecasts, by that rule.** What you announce or lock in goes on your own card. Your total starts at 0, and changes only as the weather moves, by what that card earns. Printing the points and ranking them are only tested.
@@ -72,8 +72,8 @@ The proofs are about a contest, from the name and forecast that it's given to th
 - **Nobody can buy time.** The clock restarts only when a turn has been taken, the weather has moved or a round has begun, and a contest that's found to be overdue always moves on. The time that a step is given, finding the overdue contests, and that nobody waits for those who have left are only tested.
 
 ## What's only tested or checked
-- A chance is checked to be a whole number from 0 to 100 as it's read, and a name to be letters and digits. A contest checks on every move that its player is one of the presenters.
-- src/model.tests is a plain version of a studio. Over long runs of random moves, each player has to be sent exactly what it says, and the same commands have to be refused. It works out own odds and learning for itself. It shares the real code's maps, true odds, table layout, test of overconfidence and naming of the winners, and doesn't have the words of a refusal.
+- A chance is checked to be a whole number from 0 to 100 as it's read, and a person's name to be letters and digits. A contest checks on every move that its player is one of the presenters.
+- src/model.tests is a plain version of a studio. Over long runs of random moves, each player has to be sent exactly what it says, and the same commands have to be refused. It works out own odds, learning and the computers' seats and forecasts for itself. It shares the real code's maps, true odds, table layout, test of overconfidence and naming of the winners, and doesn't have the words of a refusal.
 - Other tests cover each square of a map, that the results show every storm that lasted but for the jacket's, that no jacket misses more storms in the long run, that it rains as often as the true odds say, the verdicts on overconfidence and learning, and that a contest ends whatever its players do.
 - src/main.tests runs the server on a simulated network, with players who act at once, go quiet, stop reading or drop out. Two who type at once have to be sent what they would be if one had gone first. It covers the flags, and checks that with another seed, nothing that a presenter is sent before the weather moves is different but their own map.
-- test/contests.py plays 120 contests at once against the built server, and works out the odds, the points and who learned the most for itself, from the printed maps. test/full_server.py fills the server until it turns a player away, and test/full_memory.py checks that a full house of players who flood it and never read can't use up its memory.
+- test/contests.py plays 120 contests at once against the built server, and works out the odds, the points and who learned the most for itself, from the printed maps. It then plays 120 more, each alone against five computers, and checks their final forecasts and points. test/full_server.py fills the server until it turns a player away, and test/full_memory.py checks that a full house of players who flood it and never read can't use up its memory.

@@ -927,3 +927,12 @@ test "a computer opens the first round if whoever invited it has left" {
     expect opening.ends_with("each town's % chance of rain. [180s]\n")
   })
 }
+
+test "a burst of invitations and dismissals doesn't overflow the outbox of someone who's reading" {
+  with_ann_after([], () => {
+    _ = join("bob")
+    burst = "invite\ndismiss careful-1\n".repeat(400)
+    heard = tasks.map([("ann", ""), ("bob", burst[..])], ((name, lines)) => send(name, lines))
+    expect heard.all(text => text.size > 64 << 10 and text.count("careful-1 has left.") == 400)
+  })
+}

@@ -154,6 +154,37 @@ async def play_contest(studio):
     return gain
 
 
+async def play_alone(studio):
+    """One bot plays five computers, and checks their final forecasts and their points."""
+    bot = await Bot().join("solo", f"alone{studio}")
+    styles = [["sunny", "stubborn", "careful"][studio // 3 ** i % 3] for i in range(5)]
+    totals = {f"{style}-{i + 1}": 0 for i, style in enumerate(styles)} | {"solo": 0}
+    for line in [f"invite {style}" for style in styles] + ["start"]:
+        bot.send(line)
+    for number in range(6):
+        if number > 0:
+            bot.send("next")
+        await bot.read_map()
+        await bot.read_through("YOUR TURN")
+        bot.send("forecast 0 25 50 99\nkeep")
+        assert (await bot.read_through("THE STORMS MOVE")).count("has locked in.") == 5
+        text = await bot.read_through("Learned the most")
+        rain = [word == "RAIN" for word in row(text, "The weather")]
+        said, final = {}, {}
+        for name in totals:
+            changes = [map(int, cell.split(">")) for cell in row(text, name)[:4]]
+            said[name], final[name] = zip(*changes)
+        highest = [max(chances) for chances in zip(*said.values())]
+        for name in totals:
+            halfway = tuple((own + most) // 2 for own, most in zip(said[name], highest))
+            assert final[name] == (halfway if name.startswith("careful") else said[name]), text
+            totals[name] += points(said[name], rain) + 3 * points(final[name], rain)
+            assert row(text, name)[5] == f"{totals[name]:,}", text
+
+    await bot.read_through("Anyone can type 'start'")
+    bot.writer.close()
+
+
 async def misbehave():
     """One player floods the server and never reads, and another sends a 10 MB line."""
     deaf = await Bot().join("deaf", "rowdy")
@@ -170,6 +201,7 @@ async def misbehave():
 async def play_all():
     rowdy = await asyncio.wait_for(misbehave(), 60)
     gains = await asyncio.wait_for(asyncio.gather(*map(play_contest, range(STUDIOS))), 120)
+    await asyncio.wait_for(asyncio.gather(*map(play_alone, range(STUDIOS))), 120)
     for bot in rowdy:
         bot.writer.transport.abort()
     assert sum(gains) > 0, "listening to colleagues didn't pay"
