@@ -65,7 +65,7 @@ The proofs are about a contest, from the name and forecast that it's given to th
 - **A round takes announcements one at a time, in order, and then one revision each.** Your announcement is accepted in your turn, and your revision once all have spoken. At any other time they're refused, and change nothing. An announcement or a locked forecast never changes, and the weather moves once, after every forecast is locked. That you hear the earlier forecasts is only tested.
 - **Nobody speaks for you.** You lose your turn or your revision only if you've left, or the time for that step has run out. Even then no forecast is made up for you: your turn passes in silence, or your announcement stands. No computer takes your turn, your revision or your place in a contest.
 - **A computer never cheats.** Its announcement and its final forecast are just what the table of styles gives, from its own view of that round's map and the round's announcements. So no storm in its color, revision or weather plays a part. Working out its own odds from that view is only tested.
-- **A computer's moves give away only its announcement.** In its turn it sends just that line, and when it locks in you're told only that it has.
+- **A computer's moves give away only its announcement.** That's all that you're told of its map, and when it locks in you're told only that it has.
 - **Nobody waits for a computer.** Once a contest has started, and after each move, departure or deadline, it isn't a computer's turn and none has a revision to make. While any person is there, one of them has the turn, a revision to make or results to finish reading.
 - **A round gives out no revision before its weather moves.** Until then, when you lock in, the others are told only that you have.
 - **Each round has the map that the seed gives for its number, and fresh dice.** The weather comes from that map and those dice alone, so neither a forecast nor the seed can sway the dice. The compiler checks that once the seed has been read, no message can hold its number. That the rounds' maps differ, and that the storms move by the odds that players are told, are only tested.

@@ -1,5 +1,4 @@
 // How a computer presenter forecasts. It's given only its own odds and the round's announcements.
-import arrays
 import ./scoring { Forecast, town_count }
 
 pub type Style = sunny | stubborn | careful
@@ -10,9 +9,15 @@ pub fn Style.announcement(self, own_odds: Forecast) -> Forecast uses nothing {
   }
 
   match self {
-    :sunny => arrays.map(own_odds, odds => odds / 2)
+    :sunny => halved(own_odds)
     :stubborn | :careful => own_odds
   }
+}
+
+fn halved(odds: Forecast) -> Forecast {
+  var chances = odds
+  for edit chance in chances { chance /= 2 }
+  chances
 }
 
 // `heard` is what was said in each of the round's turns.
