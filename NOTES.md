@@ -11,6 +11,8 @@
 8. Before the weather moves, I find out about my hidden storms only from what colleagues announce, computers included.
 9. A computer never cheats. Its forecasts depend only on its style, its own map and the announcements that it has heard, and never on a storm in its color, anyone's revision or the weather.
 10. A computer never keeps anyone waiting, and never takes my turn or my revision.
+11. Asking `why` changes nothing, the clock included, and nobody else is told that I asked.
+12. The last line of a town's `why` is just what the storms listed above it give together.
 
 ## Other rules
 - A name, of a person or a studio, is 1 to 12 ASCII letters or digits. Names and commands are read in lower case, and a chance may end in `%`.
@@ -43,4 +45,9 @@
 - A computer announces as soon as its turn comes, and the computers lock in, in speaking order, as soon as the revisions open. People get the same messages as if a person had made each move, and still get the whole time for each step.
 - A computer needs no `next`, and nobody is told that it's ready. The results stay up until the people are ready, or the time runs out.
 - If someone joins a full studio that has no contest on, the computer that arrived last leaves, and then they walk in, last in the order. A studio of six people is full, and a join that's refused sends no computer away.
+- `why` goes by the asker's own map. By rules 2 and 8, it neither lists nor counts a storm in their color, even while the results are up. So its last line is their own odds, and not the true odds.
+- `why` takes one town's name or first letter, or none for all four in their usual order with a blank line between them. Any presenter may ask at any point in a contest. Anything else after `why` is refused, and so is `why` with no seat or no contest on.
+- `why` gives each storm that can wet the town as the map draws it, its distance north or south and then east or west, leaving out a 0, and its chance of lasting and wetting the town, to the nearest percent. The likeliest comes first, and equal chances go by row from the top and then from the left. With none, it says only `The map shows no storm that can wet Corfe.`
+- The last line of `why` is worked out from the unrounded chances. One that's exactly halfway between two percentages may be rounded either way, but always as that presenter's own odds are.
+- While the results are up, `why` gives the answer from before the storms moved.
 - A visitor with no seat, or anyone partway through a line, is dropped after ten quiet minutes. When the server is full, a visitor who has typed nothing yet can be dropped within seconds to make room. A player is also dropped if they stop reading for a minute while the server is waiting to send, or if 64 KB of news is waiting for them.
