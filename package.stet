@@ -6,4 +6,4 @@ limits src/main.stet
 
   // A map's storms are private to sky.stet, so a function that's added there is the only new way to
   // read them. Before you list one here, confine it in src/main.stet if it does.
-  only src/sky may use src/sky.stet except src/sky.Sky.new, src/sky.Sky.seen_by, src/sky.Sky.move_storms, src/sky.Sky.true_odds, src/sky.View.odds, src/sky.Storm.rains_on, src/sky.Square.is_on_map
+  only src/sky may use src/sky.stet except src/sky.Sky.new, src/sky.Sky.seen_by, src/sky.Sky.move_storms, src/sky.Sky.true_odds, src/sky.View.odds, src/sky.Storm.rains_on, src/sky.Storm.chances_in_90, src/sky.Square.is_on_map

@@ -1,11 +1,11 @@
 // Draws a presenter's map in plain text. It's given only a View, which has none of their color.
 import ./sky { Square, Storm, View, height, town_names, width, wind_speed }
 
-// The map to study. A storm is its color's letter and its strength, as in R7.
+// The map to study.
 pub fn before(view: View) -> Text {
   grid = draw(view, square => {
     storm = view.storms.first_where(storm => storm.at == square) else return " . "
-    "{storm.color.letter}{storm.strength} "
+    "{symbol(storm)} "
   })
 
   "{grid}\n{wind_line(view)}\n{jacket_line(view)}"
@@ -28,6 +28,9 @@ pub fn after(view: View) -> Text {
 
   text + jacket_line(view)
 }
+
+// A storm is drawn as its color's letter and its strength, as in R7.
+pub fn symbol(storm: Storm) -> Text { "{storm.color.letter}{storm.strength}" }
 
 fn moved_marker(storm: Storm) -> Text { "/{storm.color.letter}/" }
 

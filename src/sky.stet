@@ -10,6 +10,9 @@ const town_gap = 3
 
 pub const town_names: [Str; town_count] = ["Ashby", "Corfe", "Dover", "Elgin"]
 
+// A town, by its place in `town_names`.
+pub type Town = Int where 0 <= it < town_count
+
 pub table Color | letter: Str {
   red           | "R"
   green         | "G"
@@ -155,13 +158,14 @@ pub fn View.odds(self) -> Forecast {
 
 fn Sky.chance_of_rain(self, town: Square) -> Percent {
   var dry = 1.0
-  for storm in @storms {
-    aim = storm.at.blown(@wind, wind_speed)
-    ninths = wobbles_in_reach(aim.x - town.x) * wobbles_in_reach(aim.y - town.y)
-    dry *= 1.0 - F64(storm.strength * ninths) / 90.0
-  }
-
+  for storm in @storms { dry *= 1.0 - F64(storm.chances_in_90(@wind, town)) / 90.0 }
   (100.0 * (1.0 - dry)).round().to_int(0, 100) else panic("a chance is between 0 and 1")
+}
+
+// The chance that it lasts and wets this town: tenths for lasting, times ninths for where it lands.
+pub fn Storm.chances_in_90(self, wind: Wind, town: Square) -> Int {
+  aim = @at.blown(wind, wind_speed)
+  @strength * wobbles_in_reach(aim.x - town.x) * wobbles_in_reach(aim.y - town.y)
 }
 
 // Of the three wobbles along one axis, how many leave a storm within a square of the town.
