@@ -1,6 +1,7 @@
 // Turns a line that a player typed into a command.
 import ./computer { Style }
 import ./scoring { Forecast, Percent }
+import ./sky { Town, town_names }
 
 const max_name_size = 12
 const default_studio = "main"
@@ -21,6 +22,7 @@ pub type Action =
   | dismiss(Text)
   | start
   | look
+  | why(Town?)  // none for all of the towns
   | forecast(Forecast)
   | revise(Forecast)
   | keep
@@ -46,6 +48,9 @@ pub fn parse(line: Str) -> Command fails Refusal {
     ["dismiss", ..] => fail refusal("Type 'dismiss NAME', with a computer presenter's name.")
     ["start"] => :act(:start)
     ["look"] => :act(:look)
+    ["why"] => :act(:why(none))
+    ["why", word] if find_town(word) is some(town) => :act(:why(town))
+    ["why", ..] => fail refusal("Type 'why TOWN', with one of {town_names.join(", ")}.")
     ["forecast", ..] => :act(:forecast(parse_forecast(words[1..])))
     ["revise", ..] => :act(:revise(parse_forecast(words[1..])))
     ["keep"] => :act(:keep)
@@ -63,6 +68,13 @@ fn parse_name(word: Str) -> Name fails Refusal {
   }
 
   word
+}
+
+// A town goes by its name or its first letter.
+fn find_town(word: Str) -> Town? {
+  town_names.find_where(name => {
+    word.equals_no_case_ascii(name) or word.equals_no_case_ascii(name.first_bytes(1))
+  })
 }
 
 fn parse_forecast(words: [Str]) -> Forecast fails Refusal {

@@ -42,3 +42,17 @@ test "an invitation has at most a style, and a dismissal has one name" {
   line = each("invite clever", "invite sunny-1", "invite sunny sunny", "dismiss", "dismiss a b")
   expect parse(line) fails Refusal { .. }
 }
+
+expect parse("why") == :act(:why(none))
+
+test "a town is its name or its first letter, in any case" {
+  for town, words in ["ashby ASHBY a A", "Corfe c C", "dOVER d D", "elgin e E"] {
+    for word in words.words() { expect parse("why {word}") == :act(:why(town)) }
+  }
+}
+
+test "why takes one town at most" {
+  expect parse(
+    "why {each("leeds", "b", "ash", "ashbys", "a c", "a a", "[a]", "0")}"
+  ) fails Refusal { .. }
+}

@@ -11,8 +11,9 @@ import ./member { Member }
 import ./round { Outcome, Round, has_odds_of, keeps_its_word }
 import ./scoring { Forecast, round_points }
 import ./seed { Seed }
-import ./sky { Color, Sky }
+import ./sky { Color, Sky, Town }
 import ./standings { Standing }
+import ./working
 
 data Presenter {
   name: Text,
@@ -218,6 +219,15 @@ pub fn Contest.look(self, edit mail: Mail, name: Str) {
   }
 
   mail.tell(name, "{page}\n\n{@prompt(place)}")
+}
+
+// It goes by the map that they studied, even once the storms have moved.
+pub fn Contest.why(self, edit mail: Mail, name: Str, town: Town?) {
+  claim before Sky.seen_by(_, jacket) { jacket == @presenters[@place_of(name)].jacket }
+  claim before Mail.tell(_, to, _) { to == name }
+
+  view = @round.view(@presenters[@place_of(name)].jacket)
+  mail.tell(name, working.explain(view, town))
 }
 
 // The contest goes on without them.

@@ -32,6 +32,7 @@ claim never uses Sky.seen_by except [
   Contest.look,
   Contest.show_map,
   Contest.show_results,
+  Contest.why,
   Round.move_weather,
 ]
 

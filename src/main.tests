@@ -5,6 +5,7 @@ import server/scenarios { checkpoint, close, send_sigterm, wait, write_bytes, wr
 import ./chart
 import ./computer { Style }
 import ./sky { Color, Sky }
+import ./working
 
 with scenarios
 
@@ -238,8 +239,9 @@ test "each presenter gets the same map, less their own color" {
   })
 }
 
-// All that each of the cast is sent before the weather moves, less the map that they may see. They
-// try every command at every step, cat runs out of time, and a fourth presenter leaves.
+// All that each of the cast is sent before the weather moves, less the map that they may see and
+// its working. They try every command at every step, cat runs out of time, and a fourth presenter
+// leaves.
 fn heard_beside_the_map(seed: u64) -> List<Text> {
   var heard = Map<Text, Text>()
   with_flags(["--seed", "{seed}"], () => {
@@ -255,7 +257,7 @@ fn heard_beside_the_map(seed: u64) -> List<Text> {
     ]
     for (player, line) in steps {
       for name in cast {
-        heard[name].add(send(name, "look\nnext\nrules\nhelp\njoin {name}"))
+        heard[name].add(send(name, "look\nwhy\nnext\nrules\nhelp\njoin {name}"))
       }
 
       if line == "wait" { wait(181s) } else { heard[player].add(send(player, line)) }
@@ -267,14 +269,17 @@ fn heard_beside_the_map(seed: u64) -> List<Text> {
   })
 
   List.filled_by(cast.size, i => {
-    map = chart.before(Sky(seed, 1, Color.all[..4]).seen_by(Color.all[i]))
-    heard[cast[i]].replace(map, "(the map)")
+    view = Sky(seed, 1, Color.all[..4]).seen_by(Color.all[i])
+    heard[cast[i]]
+      .replace(chart.before(view), "(the map)")
+      .replace(working.explain(view, none), "(the working)")
   })
 }
 
 test "apart from their own map, what a presenter is sent doesn't depend on the seed or the storms" {
   heard = heard_beside_the_map(7)
   expect heard.all(text => text.count("(the map)") == 8 and not text.contains("STORMS MOVE"))
+  expect heard.all(text => text.count("(the working)") == 6)
   expect heard[2].contains("Dead air: cat") and heard[2].contains("ann has locked in.")
   expect heard_beside_the_map(each(u64(8), 123_456_789, u64.max_value())) == heard
 }
@@ -309,7 +314,7 @@ test "a refusal doesn't tell me that it's my turn before I've heard the earlier 
   })
 }
 
-type Line = forecast | revise | keep | look | help | typo | too_long | quit
+type Line = forecast | revise | keep | look | why | help | typo | too_long | quit
 
 fn Line.typed(self) -> Text {
   match self {
@@ -934,5 +939,162 @@ test "a burst of invitations and dismissals doesn't overflow the outbox of someo
     burst = "invite\ndismiss careful-1\n".repeat(400)
     heard = tasks.map([("ann", ""), ("bob", burst[..])], ((name, lines)) => send(name, lines))
     expect heard.all(text => text.size > 64 << 10 and text.count("careful-1 has left.") == 400)
+  })
+}
+
+// The three have read all of their news when the scenario begins.
+fn with_trio_in_round(number: Int, scenario: fn()) {
+  with_trio_on_air(() => {
+    for opener in 0..number - 1 {
+      _ = play_round(trio[opener..] + trio[..opener])
+      for name in trio { _ = send(name, "next") }
+    }
+
+    for name in trio { _ = receive(name) }
+    scenario()
+  })
+}
+
+test "a presenter can ask why out of turn, and nobody else is told" {
+  with_trio_in_round(1, () => {
+    expect send("cy", "why ashby") == """
+      Storms that can wet Ashby:
+      R7, 3 north and 1 west: 47%
+      G7, 2 north: 47%
+      R5, 4 north: 33%
+      Together they give 81%.
+
+      """
+
+    expect receive("ann") == "" and receive("bob") == ""
+    expect send("ann", "forecast 1 2 3 4").starts_with("ann (red) says:")
+  })
+}
+
+test "why takes a town's letter, and says when no storm can wet a town" {
+  with_trio_in_round(1, () => {
+    expect send("cy", "WHY D") == """
+      Storms that can wet Dover:
+      R8, 2 north and 1 east: 36%
+      G4, 4 north: 27%
+      Together they give 53%.
+
+      """
+
+    for name in trio {
+      expect send(name, "why corfe") == "The map shows no storm that can wet Corfe.\n"
+    }
+  })
+}
+
+// Red has R7 and R5 near Ashby, and ann's own odds there are 47% where the true odds are 81%.
+test "why neither lists nor counts a storm in the asker's color, even with the results up" {
+  with_trio_in_round(1, () => {
+    answer = "Storms that can wet Ashby:\nG7, 2 north: 47%\nTogether they give 47%.\n"
+    expect send("ann", "why ashby") == answer
+    _ = play_round(trio)
+    expect receive("ann").contains("THE STORMS MOVE") and send("ann", "why ashby") == answer
+  })
+}
+
+test "why gives the same answer after locking in, and while the results are up" {
+  with_trio_in_round(2, () => {
+    answers = """
+      Storms that can wet Ashby:
+      G5, 4 north and 1 west: 22%
+      R5, 2 north and 1 west: 22%
+      Together they give 40%.
+      Storms that can wet Corfe:
+      R7, 4 north and 1 west: 31%
+      G4, 4 north: 27%
+      Together they give 49%.
+
+      """
+
+    expect send("cy", "why a\nwhy c") == answers
+    _ = announce_all(["bob", "cy", "ann"])
+    expect send("cy", "keep").starts_with("Locked:") and send("cy", "why a\nwhy c") == answers
+    for name in ["ann", "bob"] { _ = send(name, "keep") }
+    expect receive("cy").contains("THE STORMS MOVE") and send("cy", "why a\nwhy c") == answers
+  })
+}
+
+test "why has the same last line for one storm as for several" {
+  with_trio_in_round(3, () => {
+    expect send("bob", "why corfe") == """
+      Storms that can wet Corfe:
+      R9, 2 south and 1 west: 40%
+      Together they give 40%.
+
+      """
+
+    expect send("ann", "why elgin") == """
+      Storms that can wet Elgin:
+      B7, 3 south and 1 west: 47%
+      G5, 4 south and 1 east: 22%
+      B6, 5 south and 2 east: 7%
+      Together they give 61%.
+
+      """
+  })
+}
+
+test "why lists equal chances in the map's reading order, in a contest with computers" {
+  with_ann_after(["invite"; 5], () => {
+    _ = send("ann", "start")
+    for _ in 1..6 { _ = send("ann", "forecast 1 2 3 4\nkeep\nnext") }
+    expect send("ann", "why c") == """
+      Storms that can wet Corfe:
+      O4, 3 east: 40%
+      G9, 1 south and 2 east: 40%
+      Together they give 64%.
+
+      """
+  })
+}
+
+// How many milliseconds ann's first turn lasts, if she types this once a second.
+fn length_of_turn(line: Str) -> Int {
+  var length = 0
+  with_flags(["--seed", "7", "--time-limit", "5s"], () => {
+    for name in trio { _ = join(name) }
+    _ = send("ann", "start")
+    _ = receive("bob")
+    began = checkpoint().at
+    _ = tasks.all(
+      () => {
+        heard = write_bytes_until("bob", "", 20s, reply => reply.bytes().contains("YOUR TURN"))
+        expect heard.bytes().starts_with("Time's up.\nDead air: ann")
+        length = checkpoint().at - began
+      },
+      () => for _ in 0..8 {
+        _ = send("ann", line)
+        wait(800ms)
+      },
+    )
+  })
+
+  length
+}
+
+test "asking why doesn't change when a turn's time runs out" {
+  quiet = length_of_turn("")
+  expect 4000 < quiet <= 6000 and length_of_turn("why corfe") == quiet
+}
+
+test "why is refused without a seat, a contest or just one town" {
+  with_server(() => {
+    _ = receive("visitor")
+    expect is_refused("visitor", "why ashby") and is_refused("visitor", "why")
+    _ = join("ann")
+    expect is_refused("ann", "why ashby") and is_refused("ann", "why")
+
+    _ = send("ann", "invite\ninvite\nstart")
+    expect is_refused("visitor", "why ashby")
+    for line in ["why leeds", "why b", "why ash", "why a c"] { expect is_refused("ann", line) }
+
+    for _ in 0..2 { _ = send("ann", "forecast 1 2 3 4\nkeep\nnext") }
+    expect send("ann", "forecast 1 2 3 4\nkeep").contains("FINAL STANDINGS")
+    expect is_refused("ann", "why ashby")
   })
 }

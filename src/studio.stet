@@ -61,6 +61,7 @@ pub fn Studio.act(edit self, edit mail: Mail, name: Str, action: Action) {
     :invite(_) | :dismiss(_) => fail refusal("Computers come and go only between contests.")
     :start => fail refusal("The contest has already started.")
     :look => contest.look(edit mail, name)
+    :why(town) => contest.why(edit mail, name, town)
     :forecast(forecast) => contest.announce(edit mail, name, forecast)
     :revise(forecast) => contest.lock(edit mail, name, forecast)
     :keep => contest.lock(edit mail, name, none)
@@ -84,7 +85,7 @@ fn Studio.act_off_air(edit self, edit mail: Mail, name: Str, action: Action) {
     :dismiss(computer_name) => @dismiss(edit mail, computer_name)
     :start => @start_contest(edit mail, name)
     :look => mail.tell(name, @roll_call())
-    :forecast(_) | :revise(_) | :keep | :next =>
+    :why(_) | :forecast(_) | :revise(_) | :keep | :next =>
       fail refusal("There's no contest on. {@next_step()}")
   }
 }
