@@ -64,6 +64,11 @@ pub fn Model.act(edit self, name: Str, action: Action) -> Bool {
       page = if @weather is none { "{@map(me)}\n\n{@announced()}" } else { @results(me) }
       @tell(name, "{page}\n\n{@prompt(me)}")
     }
+    :why(asked) => {
+      view = @sky().seen_by(@cast[me].jacket)
+      towns = [0, 1, 2, 3].filter(town => asked is none or asked == town)
+      @tell(name, towns.map(town => why(view, town)).join("\n\n"))
+    }
     :forecast(chances) if me == @turns => {
       @cast[me].card.announced = chances
       @tell_all("{@cast[me].label()} says: {spelled_out(chances)}.")
@@ -281,22 +286,51 @@ fn learning(final: Forecast?, own: Forecast, odds: Forecast) -> Int {
   total
 }
 
-// Tries each of the nine squares where each storm on this map could land.
+// Tries each of the nine squares where this storm could land.
+fn hits(storm: Storm, view: View, town: Square) -> Int {
+  (x, y) = (storm.at.x + 3 * view.wind.dx, storm.at.y + 3 * view.wind.dy)
+  landings = List.filled_by(9, n => Square { x: x + n % 3 - 1, y: y + n / 3 - 1 })
+  landings.count(at => Storm { ..storm, at }.rains_on(town))
+}
+
 fn own_odds(view: View) -> Forecast {
   var odds: Forecast = [0; 4]
   for i, town in view.towns {
     var dry = 1.0
     for storm in view.storms {
-      (x, y) = (storm.at.x + 3 * view.wind.dx, storm.at.y + 3 * view.wind.dy)
-      landings = List.filled_by(9, n => Square { x: x + n % 3 - 1, y: y + n / 3 - 1 })
-      hits = landings.count(at => Storm { ..storm, at }.rains_on(town))
-      dry *= 1.0 - F64(storm.strength * hits) / 90.0
+      dry *= 1.0 - F64(storm.strength * hits(storm, view, town)) / 90.0
     }
 
     odds[i] = (100.0 * (1.0 - dry)).round().to_int(0, 100) else panic("it's a percentage")
   }
 
   odds
+}
+
+// Reads the map as a player would, by row from the top and then from the left.
+fn why(view: View, town: Int) -> Text {
+  (name, here) = (["Ashby", "Corfe", "Dover", "Elgin"][town], view.towns[town])
+  var lines = List<(Int, Text)>()
+  for y in 0..11 {
+    for x in 0..17 {
+      storm = view.storms.first_where(storm => storm.at == Square { x, y }) else continue
+      chance = F64(storm.strength) / 10.0 * F64(hits(storm, view, here)) / 9.0
+      if chance == 0.0 { continue }
+      percent = (100.0 * chance).round().to_int(0, 100) else panic("it's a percentage")
+      legs: List<(Int, Str)> = [
+        (here.y - y, "north"),
+        (y - here.y, "south"),
+        (x - here.x, "east"),
+        (here.x - x, "west"),
+      ]
+      place = legs.filter(leg => leg.0 > 0).map(leg => "{leg.0} {leg.1}").join(" and ")
+      lines.push((percent, "{storm.color.letter}{storm.strength}, {place}: {percent}%\n"))
+    }
+  }
+
+  if lines.is_empty() { return "The map shows no storm that can wet {name}." }
+  listed = lines.sorted_by(line => -line.0).map(line => line.1).join("")
+  "Storms that can wet {name}:\n{listed}Together they give {own_odds(view)[town]}%."
 }
 
 fn Model.sky(self) -> Sky { Sky(@seed, @round, Color.all[..@cast.size]) }

@@ -3,7 +3,7 @@ import tasks
 import ./command { Refusal }
 import ./model { Model, limit_seconds }
 import ./scoring { Forecast }
-import ./sky { Color }
+import ./sky { Color, Town }
 
 type Player = Int where 0 <= it < 6
 type Step = act(Player, Action) | leave(Player) | time_passes
@@ -140,6 +140,7 @@ fn make_random_move(
     action: Action = match roll {
       7..=18 => :invite(Style.all[roll % 3])
       19..=26 => :dismiss(model.names.get(rng.below(6)) else "careful-2")
+      27..=32 => :why(Town.of(rng.below(5)))
       else => actions[rng.below(6)]
     }
 
