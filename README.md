@@ -18,6 +18,7 @@ Each player connects with any line-by-line client, such as `nc 127.0.0.1 9000`, 
 | `forecast 70 5 40 90` | In your turn, announces the chances for Ashby, Corfe, Dover and Elgin |
 | `revise 80 5 55 90`, `keep` | Once all have spoken, locks in your final chances in private |
 | `next` | Goes on to the next round, once you've read the results |
+| `why ashby`, `why a`, `why` | At any point in a contest, shows you the working behind your own odds for a town, or for all four |
 | `look`, `rules`, `help`, `quit` | Shows your map again, explains how to read it, lists the commands, or leaves |
 
 Part of a map looks like this. `R7` is a red storm with a 7 in 10 chance of lasting, and `[A]` is Ashby.
@@ -29,6 +30,15 @@ Part of a map looks like this. `R7` is a red storm with a 7 in 10 chance of last
     | .  .  . [A] .  .  .  .  .  .  .  .  .  .  .  .  . |
     The wind will carry each storm 3 squares south (down) vvv
     Your jacket is green, so you can't see green storms.
+
+On that map, `why ashby` answers:
+
+    Storms that can wet Ashby:
+    R7, 3 north and 1 west: 47%
+    R5, 4 north: 33%
+    Together they give 64%.
+
+Each line has a storm, where it is from the town, and its chance of lasting and wetting the town. Storms in your own color are neither listed nor counted, so the true odds may be higher. While the results are up, you get the answer from before the storms moved. Nobody else is told that you asked, and the clock keeps running.
 
 A chance earns 10,000 points less the square of its miss, so 70% earns 9,100 if it rains and 5,100 if it doesn't. The announced chance counts once, and the final one three times.
 

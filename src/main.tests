@@ -87,6 +87,13 @@ test "the help has both commands for computers, and the rules have each style" {
   })
 }
 
+test "the help and the rules mention why" {
+  with_server(() => {
+    expect send("visitor", "help").contains("\nwhy [TOWN] ")
+    expect send("visitor", "rules").contains("Type 'why TOWN'")
+  })
+}
+
 test "a quiet visitor is dropped, and a quiet player isn't" {
   with_server(() => {
     _ = receive("visitor")

@@ -16,6 +16,7 @@ pub const help = """
   keep                  or lock in the ones that you announced
   next                  go on, once you've read a round's results
   look                  show your map and the forecasts again
+  why [TOWN]            list the storms on your map that can wet a town, or each
   rules                 explain the map and the scoring
   help                  show this list
   quit                  leave
@@ -34,6 +35,7 @@ pub const rules = """
                                    33  67 100  67  33
                                    22  44  67  44  22
                                    11  22  33  22  11
+  Type 'why TOWN' in a contest to see these sums done for the storms on your map.
 
   A ROUND: In turn, everyone announces a chance of rain for each town. A high
   number that your map can't explain may be a storm in your color. Then everyone
