@@ -2,7 +2,8 @@
 """Plays many whole contests at once against the built server, over real sockets.
 
 The bots know only what the `rules` command tells a player. They check the server's maps, true odds,
-points and verdicts on learning against their own, and that listening to colleagues pays.
+points, answers to `why` and verdicts on learning against their own, and that listening to
+colleagues pays.
 """
 import asyncio
 import os
@@ -11,6 +12,7 @@ import subprocess
 
 STUDIOS = int(os.environ.get("STUDIOS", 120))
 PORT = int(os.environ["PORT"])
+TOWNS = ["Ashby", "Corfe", "Dover", "Elgin"]
 WINDS = {"east": (3, 0), "west": (-3, 0), "south": (0, 3), "north": (0, -3)}
 
 
@@ -60,6 +62,33 @@ def odds(features, wind):
     return chances
 
 
+def working(features, wind, town):
+    """A pattern for the answer to `why`, from the odds that each storm would give by itself."""
+    marker = f"[{town[0]}]"
+    (here,) = [square for square, cell in features.items() if cell == marker]
+    lines = []
+    for (x, y), cell in features.items():
+        if cell[0] != "[" and (chance := round(odds({here: marker, (x, y): cell}, wind)[0])):
+            legs = [(here[1] - y, "north"), (y - here[1], "south"),
+                    (x - here[0], "east"), (here[0] - x, "west")]
+            place = " and ".join(f"{squares} {way}" for squares, way in legs if squares > 0)
+            lines.append((-chance, y, x, f"{cell.strip()}, {place}: {chance}%\n"))
+    if not lines:
+        return rf"The map shows no storm that can wet {town}\.\n"
+    listed = "".join(line for *_, line in sorted(lines))
+    total = odds(features, wind)[TOWNS.index(town)]
+    nearest = f"{round(total - 1e-9)}|{round(total + 1e-9)}"
+    return rf"Storms that can wet {town}:\n{listed}Together they give ({nearest})%\.\n"
+
+
+async def check_working(bot, wind):
+    bot.send("why")
+    text = await bot.read_through("can wet Elgin")
+    if text.endswith(":\n"):
+        text += await bot.read_through("Together")
+    assert re.fullmatch("\n".join(working(bot.map, wind, town) for town in TOWNS), text), text
+
+
 def points(chances, rain):
     return sum(10_000 - (chance - 100 * wet) ** 2 for chance, wet in zip(chances, rain))
 
@@ -107,6 +136,7 @@ async def play_round(order):
     for bot in order:
         assert bot.map == {at: cell for at, cell in whole_map.items() if cell[0] != bot.letter}
         await bot.read_through("YOUR TURN")
+        await check_working(bot, wind)
         bot.send("forecast " + " ".join(map(str, bot.said)))
 
     # A hidden storm can only add rain, so the highest chance that anyone gave is the best one.
