@@ -70,8 +70,9 @@ The proofs are about a contest, from the name and forecast that it's given to th
 - **Honest odds earn the most.** Whatever you believe, even if it isn't a whole percentage, a chance that's nearer to it earns more on average. That holds for each town, announced or final, whatever your other chances are. Giving no forecast never earns more.
 - **You're paid for your own forecasts, by that rule.** What you announce or lock in goes on your own card. Your total starts at 0, and changes only as the weather moves, by what that card earns. Printing the points and ranking them are only tested.
 - **With the same final forecast, what you announced doesn't change what you learned in a round.** It's more than 0 just when a colleague announced a forecast, and your final is nearer to the true odds than your own odds are at some town. Your own odds come from your own view of that round's map, and learning earns no points. Working out odds from storms, the number of percentage points, adding up the rounds and naming who has the most are only tested.
-- **A presenter's view of the map has no storm in their jacket's color,** and has all of the others. The opening map, `look` and the results each use their reader's own view, and are addressed to nobody else. Drawing the view is only tested.
-- **Before the weather moves, the opening map and `look` give away no secret.** Each is the same, to the letter, whatever the seed, the storms hidden from its reader and anyone's revision are. The compiler checks that no other message, apart from the results and a computer's two moves, calls a function that reads the storms. src/main.stet lists those functions, and a new one can't be called until it's allowed in package.stet. Making a map's storms public or printable would get around that, and only tests would notice. How long a reply takes isn't covered.
+- **A presenter's view of the map has no storm in their jacket's color,** and has all of the others. The opening map, `look`, `why` and the results each use their reader's own view, and are addressed to nobody else. Drawing the view is only tested.
+- **Before the weather moves, the opening map, `look` and `why` give away no secret.** Each is the same, to the letter, whatever the seed, the storms hidden from its reader and anyone's revision are. The compiler checks that no other message, apart from the results and a computer's two moves, calls a function that reads the storms. src/main.stet lists those functions, and a new one can't be called until it's allowed in package.stet. Making a map's storms public or printable would get around that, and only tests would notice. How long a reply takes isn't covered.
+- **Asking `why` changes nothing in a contest, and only you are answered.** The answer is the same at every step of a round, and even with the results up it doesn't depend on the storms in your color. The storms that it picks to list are just those on your map that have a chance of wetting the town. Working out those chances, their order, the words, and that the last line is what the listed storms give together are only tested.
 - **A round takes announcements one at a time, in order, and then one revision each.** Your announcement is accepted in your turn, and your revision once all have spoken. At any other time they're refused, and change nothing. An announcement or a locked forecast never changes, and the weather moves once, after every forecast is locked. That you hear the earlier forecasts is only tested.
 - **Nobody speaks for you.** You lose your turn or your revision only if you've left, or the time for that step has run out. Even then no forecast is made up for you: your turn passes in silence, or your announcement stands. No computer takes your turn, your revision or your place in a contest.
 - **A computer never cheats.** Its announcement and its final forecast are just what the table of styles gives, from its own view of that round's map and the round's announcements. So no storm in its color, revision or weather plays a part. Working out its own odds from that view is only tested.
@@ -83,7 +84,7 @@ The proofs are about a contest, from the name and forecast that it's given to th
 
 ## What's only tested or checked
 - A chance is checked to be a whole number from 0 to 100 as it's read, and a person's name to be letters and digits. A contest checks on every move that its player is one of the presenters.
-- src/model.tests is a plain version of a studio. Over long runs of random moves, each player has to be sent exactly what it says, and the same commands have to be refused. It works out own odds, learning and the computers' seats and forecasts for itself. It shares the real code's maps, true odds, table layout, test of overconfidence and naming of the winners, and doesn't have the words of a refusal.
+- src/model.tests is a plain version of a studio. Over long runs of random moves, each player has to be sent exactly what it says, and the same commands have to be refused. It works out own odds, the answers to `why`, learning and the computers' seats and forecasts for itself. It shares the real code's maps, true odds, table layout, test of overconfidence and naming of the winners, and doesn't have the words of a refusal.
 - Other tests cover each square of a map, that the results show every storm that lasted but for the jacket's, that no jacket misses more storms in the long run, that it rains as often as the true odds say, the verdicts on overconfidence and learning, and that a contest ends whatever its players do.
-- src/main.tests runs the server on a simulated network, with players who act at once, go quiet, stop reading or drop out. Two who type at once have to be sent what they would be if one had gone first. It covers the flags, and checks that with another seed, nothing that a presenter is sent before the weather moves is different but their own map.
-- test/contests.py plays 120 contests at once against the built server, and works out the odds, the points and who learned the most for itself, from the printed maps. It then plays 120 more, each alone against five computers, and checks their final forecasts and points. test/full_server.py fills the server until it turns a player away, and test/full_memory.py checks that a full house of players who flood it and never read can't use up its memory.
+- src/main.tests runs the server on a simulated network, with players who act at once, go quiet, stop reading or drop out. Two who type at once have to be sent what they would be if one had gone first. It covers the flags, and checks that with another seed, nothing that a presenter is sent before the weather moves is different but their own map and its working.
+- test/contests.py plays 120 contests at once against the built server, and works out the odds, the answers to `why`, the points and who learned the most for itself, from the printed maps. It then plays 120 more, each alone against five computers, and checks their final forecasts and points. test/full_server.py fills the server until it turns a player away, and test/full_memory.py checks that a full house of players who flood it and never read can't use up its memory.

@@ -1,9 +1,9 @@
 // Proves that a presenter learns nothing of the storms in their color, or of anyone's revision,
 // before the weather moves, but for what colleagues announce. Nothing calls this code.
 //
-// Only `look`, `show_map` and a computer's two moves can read the storms by then, as the claims in
-// main.stet say. A computer's moves claim the very words that they send. The other two each write
-// to just one presenter, and here each is run on two contests with different secrets.
+// Only `look`, `why`, `show_map` and a computer's two moves can read the storms by then, as the
+// claims in main.stet say. A computer's moves claim the very words that they send. The other three
+// each write to just one presenter, and here each is run on two contests with different secrets.
 part of contest
 
 // Two contests whose weather hasn't moved. They may differ in their seeds, in their revisions, and
@@ -49,6 +49,25 @@ pub fn look_keeps_secrets(a: Contest, b: Contest, name: Str, now: MonotonicTime)
     b.look(edit from_b, name)
   }
 
+  from_a == from_b
+}
+
+// These two contests may also be at different steps, and either's weather may have moved.
+pub fn why_keeps_secrets(a: Contest, b: Contest, name: Str, town: Town?) -> Bool fails nothing {
+  proved require a.presenters.size == b.presenters.size
+  proved require every place, presenter in a.presenters {
+    b.presenters[place].name == presenter.name
+      and b.presenters[place].jacket == presenter.jacket
+      and if presenter.name == name {
+        a.round.whole_sky().differs_only_in(presenter.jacket, b.round.whole_sky())
+      }
+  }
+
+  claim result
+
+  var from_a = Mail {}, from_b = Mail {}
+  a.why(edit from_a, name, town)
+  b.why(edit from_b, name, town)
   from_a == from_b
 }
 

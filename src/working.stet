@@ -28,6 +28,12 @@ fn explain_town(view: View, town: Town) -> Text {
 
 // The storms that can wet this town. The likeliest is first, and a tie goes in reading order.
 fn threats(view: View, town: Square) -> List<Storm> {
+  claim every storm in view.storms {
+    result.has(storm) == (storm.chances_in_90(view.wind, town) > 0)
+  }
+
+  claim every storm in result { view.storms.has(storm) and storm.color != view.jacket }
+
   view.storms
     .filter(storm => storm.chances_in_90(view.wind, town) > 0)
     .sorted_by(storm => (-storm.chances_in_90(view.wind, town), storm.at.y, storm.at.x))
