@@ -16,7 +16,7 @@ pub const help = """
   keep                  or lock in the ones that you announced
   next                  go on, once you've read a round's results
   look                  show your map and the forecasts again
-  why [TOWN]            list the storms on your map that can wet a town, or each
+  why [TOWN]            show the working for your own odds, for one town or all
   rules                 explain the map and the scoring
   help                  show this list
   quit                  leave
