@@ -65,25 +65,26 @@ Connect, take a seat and invite two or more computer presenters:
 A computer wears a jacket, misses the storms in its color and is scored like anyone else. It moves at once, so the contest goes at your pace. If someone joins a full studio between contests, the computer that arrived last gives up its seat. To practice apart from others, name a studio, as in `join ann practice`.
 
 ## What's proved
-The proofs are about a contest, from the name and forecast that it's given to the messages that it writes. Reading commands, seating people and computers, and carrying each message to its player's connection are only tested.
+The proofs cover a contest's own rules. Reading commands, seating people and computers, and sending each player the messages that they're due are only tested. So is working out odds from storms, wherever odds come up below.
 
-- **Honest odds earn the most.** Whatever you believe, even if it isn't a whole percentage, a chance that's nearer to it earns more on average. That holds for each town, announced or final, whatever your other chances are. Giving no forecast never earns more.
-- **You're paid for your own forecasts, by that rule.** What you announce or lock in goes on your own card. Your total starts at 0, and changes only as the weather moves, by what that card earns. Printing the points and ranking them are only tested.
-- **With the same final forecast, what you announced doesn't change what you learned in a round.** It's more than 0 just when a colleague announced a forecast, and your final is nearer to the true odds than your own odds are at some town. Your own odds come from your own view of that round's map, and learning earns no points. Working out odds from storms, the number of percentage points, adding up the rounds and naming who has the most are only tested.
-- **A presenter's view of the map has no storm in their jacket's color,** and has all of the others. The opening map, `look`, `why` and the results each use their reader's own view, and are addressed to nobody else. Drawing the view is only tested.
-- **Before the weather moves, the opening map, `look` and `why` give away no secret.** Each is the same, to the letter, whatever the seed, the storms hidden from its reader and anyone's revision are. The compiler checks that no other message, apart from the results and a computer's two moves, calls a function that reads the storms. src/main.stet lists those functions, and a new one can't be called until it's allowed in package.stet. Making a map's storms public or printable would get around that, and only tests would notice. How long a reply takes isn't covered.
-- **Asking `why` changes nothing in a contest, and only you are answered.** The answer is the same at every step of a round, and even with the results up it doesn't depend on the storms in your color. The storms that it picks to list are just those on your map that have a chance of wetting the town. Working out those chances, their order, the words, and that the last line is what the listed storms give together are only tested.
+- **Honest odds earn the most.** Whatever you believe, even if it isn't a whole percentage, a chance that's nearer to it earns more points on average. That holds for each town, announced or final, whatever your other chances are. Giving no forecast never earns more.
+- **You're paid for your own forecasts, by that rule.** What you announce or lock in is recorded as yours. Your total starts at 0, and changes only as the weather moves, by what those forecasts earn. Printing the points and ranking them are only tested.
+- **With the same final forecast, what you announced doesn't change what you learned in a round.** You learned something exactly when a colleague announced a forecast and, at some town, your final chance is nearer to the true odds than your own map's odds are. Learning earns no points. How much you learned, in a round or a contest, and who learned the most are only tested.
+- **Your map has no storm in your jacket's color,** and has all of the others. The opening map, `look`, `why` and the results each use their reader's own map. Drawing it is only tested.
+- **Before the weather moves, the opening map, `look` and `why` give away no secret.** Each would be the same, to the letter, if the storms hidden from you or anyone's revision were different. That no other message gives one away is only tested, apart from the next two rules.
+- **When you lock in, the others are told only that you have,** unless you're the last, and the results follow.
+- **A computer's moves give away only its announcement.** When it locks in, you're told only that it has.
+- **Asking `why` changes nothing in a contest, and nobody else is told.** The answer is the same at every step of a round, and even with the results up it doesn't depend on the storms in your color. Its search for a town's storms finds all of those on your map that can wet that town, and no others. Writing the answer is only tested: that it lists those storms, for the town that you asked about, in order and with the right chances and total.
 - **A round takes announcements one at a time, in order, and then one revision each.** Your announcement is accepted in your turn, and your revision once all have spoken. At any other time they're refused, and change nothing. An announcement or a locked forecast never changes, and the weather moves once, after every forecast is locked. That you hear the earlier forecasts is only tested.
-- **Nobody speaks for you.** You lose your turn or your revision only if you've left, or the time for that step has run out. Even then no forecast is made up for you: your turn passes in silence, or your announcement stands. No computer takes your turn, your revision or your place in a contest.
-- **A computer never cheats.** Its announcement and its final forecast are just what the table of styles gives, from its own view of that round's map and the round's announcements. So no storm in its color, revision or weather plays a part. Working out its own odds from that view is only tested.
-- **A computer's moves give away only its announcement.** That's all that you're told of its map, and when it locks in you're told only that it has.
-- **Nobody waits for a computer.** Once a contest has started, and after each move, departure or deadline, it isn't a computer's turn and none has a revision to make. While any person is there, one of them has the turn, a revision to make or results to finish reading.
-- **A round gives out no revision before its weather moves.** Until then, when you lock in, the others are told only that you have.
-- **Each round has the map that the seed gives for its number, and fresh dice.** The weather comes from that map and those dice alone, so neither a forecast nor the seed can sway the dice. The compiler checks that once the seed has been read, no message can hold its number. That the rounds' maps differ, and that the storms move by the odds that players are told, are only tested.
+- **Nobody speaks for you.** You lose your turn or your revision only if you've left or been disconnected, or the time for that step has run out. Even then no forecast is made up for you: your turn passes in silence, or your announcement stands. No computer takes your turn, your revision or your place in a contest.
+- **A computer never cheats.** Its announcement and its final forecast are just what the table of styles gives, from its own map and the round's announcements. The storms in its color, anyone's revision and the weather play no part.
+- **Nobody waits for a computer.** It makes each move as soon as that move is due. While any person is there, one of them has the turn, a revision to make or results to finish reading.
+- **The seed fixes each round's map, but not its weather.** The storms move by fresh dice, which neither a forecast nor the seed can sway. The code that writes messages can't read the seed's number. That the rounds' maps differ, and that the storms move by the odds that players are told, are only tested.
 - **Nobody can buy time.** The clock restarts only when a turn has been taken, the weather has moved or a round has begun, and a contest that's found to be overdue always moves on. The time that a step is given, finding the overdue contests, and that nobody waits for those who have left are only tested.
 
 ## What's only tested or checked
 - A chance is checked to be a whole number from 0 to 100 as it's read, and a person's name to be letters and digits. A contest checks on every move that its player is one of the presenters.
+- The compiler checks that storms are read only for the opening map, `look`, `why`, a computer's moves, the weather and the results. src/main.stet lists those functions, and a new way to read storms has to be allowed in package.stet. That doesn't stop code from passing one player's map on to another, or making the storms public or printable, which only tests would notice. Nothing checks whether the time that a reply takes gives a secret away.
 - src/model.tests is a plain version of a studio. Over long runs of random moves, each player has to be sent exactly what it says, and the same commands have to be refused. It works out own odds, the answers to `why`, learning and the computers' seats and forecasts for itself. It shares the real code's maps, true odds, table layout, test of overconfidence and naming of the winners, and doesn't have the words of a refusal.
 - Other tests cover each square of a map, that the results show every storm that lasted but for the jacket's, that no jacket misses more storms in the long run, that it rains as often as the true odds say, the verdicts on overconfidence and learning, and that a contest ends whatever its players do.
 - src/main.tests runs the server on a simulated network, with players who act at once, go quiet, stop reading or drop out. Two who type at once have to be sent what they would be if one had gone first. It covers the flags, and checks that with another seed, nothing that a presenter is sent before the weather moves is different but their own map and its working.
