@@ -1105,3 +1105,13 @@ test "why is refused without a seat, a contest or just one town" {
     expect is_refused("ann", "why ashby")
   })
 }
+
+test "a person can't be called nobody, though a studio can" {
+  with_server(() => {
+    _ = receive("visitor")
+    expect is_refused("visitor", "join nobody") and is_refused("visitor", "join NoBody upstairs")
+    expect send("visitor", "join nobody1 nobody")
+      .starts_with("nobody1 walks in. In the studio: nobody1.\n")
+    expect send("ann", "join ann {each("main", "upstairs")}").contains("In the studio: ann.\n")
+  })
+}
