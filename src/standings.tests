@@ -1,3 +1,5 @@
+import ./command { Refusal }
+
 test "the standings go by points, and a tie is shared" {
   standings = [
     Standing { name: "ann", points: 900 },
@@ -30,4 +32,16 @@ test "a contest's verdicts add up its rounds" {
 test "nobody is named if nobody learned anything" {
   expect round_verdicts([Standing { name: "ann" }])
     == "Overconfident: nobody.\nLearned the most: nobody."
+}
+
+test "where a verdict names no one, the word in the name's place can't be a person's name" {
+  verdicts = "{round_verdicts([])}\n{final_page([])}"
+  words = verdicts.lines().filter_map(line => line.cut_text(": ").1)
+  expect not words.is_empty()
+  for word in words {
+    line = "join {word.trim_suffix(".")}"
+    for typed in [line, line.upper_ascii(), "{line} upstairs"] {
+      expect command.parse(typed) fails Refusal { .. }
+    }
+  }
 }
