@@ -15,7 +15,7 @@
 12. The last line of a town's `why` is just what the storms listed above it give together.
 
 ## Other rules
-- A name, of a person or a studio, is 1 to 12 ASCII letters or digits. Names and commands are read in lower case, and a chance may end in `%`.
+- A name, of a person or a studio, is 1 to 12 ASCII letters or digits. A person can't be called `nobody`, though a studio can. Names and commands are read in lower case, and a chance may end in `%`.
 - A command that's refused gets a line that begins `Sorry:`, and changes nothing. So does a line of over 256 bytes.
 - A reply never overtakes earlier news, and an unfinished line doesn't hold the news up.
 - Jackets go by order of arrival: red, green, blue, yellow, purple, orange. They stay the same for a whole contest.

@@ -38,8 +38,8 @@ pub fn parse(line: Str) -> Command fails Refusal {
   lowered = line.lower_ascii()
   words = lowered.words().list()
   match words {
-    ["join", name] => :join(parse_name(name), default_studio)
-    ["join", name, studio] => :join(parse_name(name), parse_name(studio))
+    ["join", name] => :join(parse_person(name), default_studio)
+    ["join", name, studio] => :join(parse_person(name), parse_name(studio))
     ["join", ..] => fail refusal("Type 'join NAME', or 'join NAME STUDIO'.")
     ["invite"] => :act(:invite(:careful))
     ["invite", word] if Style.from_name(word) is some(style) => :act(:invite(style))
@@ -68,6 +68,14 @@ fn parse_name(word: Str) -> Name fails Refusal {
   }
 
   word
+}
+
+fn parse_person(word: Str) -> Name fails Refusal {
+  if word == "nobody" {
+    fail refusal("The results use 'nobody' to mean no one. Pick another name.")
+  }
+
+  parse_name(word)
 }
 
 // A town goes by its name or its first letter.
