@@ -1115,3 +1115,28 @@ test "a person can't be called nobody, though a studio can" {
     expect send("ann", "join ann {each("main", "upstairs")}").contains("In the studio: ann.\n")
   })
 }
+
+const telnet_opening: List<u8> = [
+  0xFF, 0xFB, 0x1F, 0xFF, 0xFB, 0x20, 0xFF, 0xFB, 0x18, 0xFF, 0xFD, 0x01,
+]
+
+const not_a_command = "Sorry: That isn't a command. Type 'help' for the list.\n"
+
+// Sends bytes in pieces of this size, and returns all that arrives.
+fn send_bytes(connection: Str, bytes: [u8], piece_size: Int = 1000) -> Text {
+  bytes.chunks(piece_size)
+    .map(piece => write_bytes(connection, piece, 200ms).bytes().utf8_lossy())
+    .join("")
+}
+
+test "a telnet client's options don't spoil its first command, and aren't answered" {
+  piece_size = each(1, 1000)
+  with_server(() => {
+    for name in ["ann", "bob"] { _ = receive(name) }
+    expect send_bytes("ann", concat([telnet_opening, "join ann\r\n"]), piece_size)
+      == "ann walks in. In the studio: ann.\nWaiting for 2 more presenters. {invite_hint}\n"
+    expect send_bytes("bob", concat([telnet_opening, "\r\n"]), piece_size) == ""
+    expect send_bytes("bob", concat(["jo", telnet_opening[..3], "in bob\r\n"]), piece_size)
+      == not_a_command
+  })
+}
