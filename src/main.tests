@@ -1140,3 +1140,34 @@ test "a telnet client's options don't spoil its first command, and aren't answer
       == not_a_command
   })
 }
+
+type OptionVerb = u8 where 0xFB <= it <= 0xFE
+type OptionCode = u8 where it != '\n'
+
+test "any options before a line change nothing but its length" (
+  options: List<(OptionVerb, OptionCode)>,
+) {
+  opening = options.flat_map(((verb, code)) => [u8(0xFF), verb, code])
+  with_ann_after([], () => {
+    for line in ["", "look", " help", "dance", "look".pad_end(250), "look".pad_end(251)] {
+      plain = send("ann", " ".repeat(opening.size) + line)
+      expect send_bytes("ann", concat([opening, line, "\n"])) == plain
+    }
+  })
+}
+
+test "no other telnet sequence is understood" {
+  with_ann_after([], () => {
+    for byte in 0..=255 {
+      if byte == '\n' or 0xFB <= byte <= 0xFE { continue }
+      expect send_bytes("ann", concat([[0xFF, u8(byte), 0x1F], "look\n"])) == not_a_command
+    }
+
+    // A line ending can't finish an option, so it still ends its line.
+    for ending in ["\n", "\r\n"] {
+      expect send_bytes("ann", concat([[0xFF, 0xFB], ending])) == not_a_command
+    }
+
+    expect send_bytes("ann", concat([" ", telnet_opening, "look\n"])) == not_a_command
+  })
+}
