@@ -17,6 +17,7 @@
 ## Other rules
 - A name, of a person or a studio, is 1 to 12 ASCII letters or digits. A person can't be called `nobody`, though a studio can. Names and commands are read in lower case, and a chance may end in `%`.
 - A command that's refused gets a line that begins `Sorry:`, and changes nothing. So does a line of over 256 bytes.
+- A line ends with LF or CRLF. Any other CR isn't a line ending, so it can be the last byte of a telnet option.
 - A reply never overtakes earlier news, and an unfinished line doesn't hold the news up.
 - Jackets go by order of arrival: red, green, blue, yellow, purple, orange. They stay the same for a whole contest.
 - The eight storms are dealt among the jackets in play, so everyone misses at least one. Towns and the wind have no color.

@@ -21,6 +21,8 @@ Each player connects with any line-by-line client, such as `nc 127.0.0.1 9000`, 
 | `why ashby`, `why a`, `why` | At any point in a contest, shows you the working behind your own odds for a town, or for all four |
 | `look`, `rules`, `help`, `quit` | Shows your map again, explains how to read it, lists the commands, or leaves |
 
+A telnet client works too. Options at the start of a line, each the byte `FF`, one of `FB` to `FE` and one more byte that isn't a line ending, are ignored and not answered, though they count toward the line's 256 bytes. No other telnet sequence is understood.
+
 Part of a map looks like this. `R7` is a red storm with a 7 in 10 chance of lasting, and `[A]` is Ashby.
 
     | .  .  . R5  .  .  .  .  .  .  .  .  .  .  .  .  . |

@@ -69,9 +69,17 @@ fn Session.answer_line(edit self, edit connection: listener.Connection) -> Text?
     return none
   }
 
-  typed = (try line).utf8_lossy()
+  typed = without_telnet_options(try line).utf8_lossy()
   if replace(edit @is_line_too_long, false) { fail refusal("That line is too long.") }
   if typed.is_blank() { none } else { @run(typed) }
+}
+
+// Some clients open by offering or asking for options, as IAC, then WILL, WONT, DO or DONT, and a
+// code. They carry on without an answer.
+fn without_telnet_options(line: [u8]) -> [u8] {
+  var rest = line
+  while rest is [0xFF, 0xFB..=0xFE, _, ..] { rest = rest[3..] }
+  rest
 }
 
 // Returns none if there's news to send before a whole line has arrived.
