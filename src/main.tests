@@ -1102,7 +1102,8 @@ test "why is refused without a seat, a contest or just one town" {
 
     for _ in 0..2 { _ = send("ann", "forecast 1 2 3 4\nkeep\nnext") }
     expect send("ann", "forecast 1 2 3 4\nkeep").contains("FINAL STANDINGS")
-    expect is_refused("ann", "why ashby")
+    _ = join("bob")
+    expect is_refused("bob", "why ashby")
   })
 }
 
@@ -1169,5 +1170,43 @@ test "no other telnet sequence is understood" {
     }
 
     expect send_bytes("ann", concat([" ", telnet_opening, "look\n"])) == not_a_command
+  })
+}
+
+fn with_trio_after_contest(scenario: fn()) {
+  with_trio_in_round(3, () => {
+    expect play_round(["cy", "ann", "bob"]).contains("FINAL STANDINGS")
+    for name in trio { _ = receive(name) }
+    scenario()
+  })
+}
+
+const bobs_last_corfe =
+  "Storms that can wet Corfe:\nR9, 2 south and 1 west: 40%\nTogether they give 40%.\n"
+
+test "why still answers for the last round once the contest is over" {
+  with_trio_after_contest(() => {
+    expect send("bob", "why corfe") == bobs_last_corfe
+    expect send("ann", "why corfe") == "The map shows no storm that can wet Corfe.\n"
+    for name in trio { expect receive(name) == "" }
+    expect send("bob", "look") == "In the studio: ann, bob, cy.\n{can_start}"
+  })
+}
+
+test "the last round's why is only for those who played it, and only until the next contest" {
+  with_trio_after_contest(() => {
+    _ = send("ann", "quit")
+    expect send("bob", "start").contains("Sorry: Waiting for 1 more")
+    _ = send("twin", "join ann")
+    _ = send("bob", "invite")
+    _ = receive("twin")
+    expect send("bob", "why corfe") == bobs_last_corfe and is_refused("twin", "why corfe")
+
+    _ = send("cy", "start")
+    for i, name in ["bob", "cy", "twin"] {
+      _ = receive(name)
+      view = Sky(7, 1, Color.all[..4]).seen_by(Color.all[i])
+      expect send(name, "why") == "{working.explain(view, none)}\n"
+    }
   })
 }
