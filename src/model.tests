@@ -10,7 +10,7 @@ import ./computer { Style }
 import ./review
 import ./round { Card }
 import ./scoring { Forecast }
-import ./sky { Color, Sky, Square, Storm, View, Weather }
+import ./sky { Color, Sky, Square, Storm, Town, View, Weather }
 import ./standings { Standing }
 
 data Entrant {
@@ -36,6 +36,7 @@ pub type Model {
   turns: Int = 0,
   weather: Weather? = none,
   seconds_left: Int = 0,
+  last_views: Map<Text, View> = Map(),  // of those who saw the last contest out, and are still here
   pub heard: Map<Text, Text> = Map(),
 }
 
@@ -64,11 +65,7 @@ pub fn Model.act(edit self, name: Str, action: Action) -> Bool {
       page = if @weather is none { "{@map(me)}\n\n{@announced()}" } else { @results(me) }
       @tell(name, "{page}\n\n{@prompt(me)}")
     }
-    :why(asked) => {
-      view = @sky().seen_by(@cast[me].jacket)
-      towns = [0, 1, 2, 3].filter(town => asked is none or asked == town)
-      @tell(name, towns.map(town => why(view, town)).join("\n\n"))
-    }
+    :why(asked) => @answer_why(name, @sky().seen_by(@cast[me].jacket), asked)
     :forecast(chances) if me == @turns => {
       @cast[me].card.announced = chances
       @tell_all("{@cast[me].label()} says: {spelled_out(chances)}.")
@@ -91,6 +88,7 @@ pub fn Model.act(edit self, name: Str, action: Action) -> Bool {
 pub fn Model.leave(edit self, name: Str) {
   @names.retain(other => other != name)
   @computers.retain((other, _) => other != name)
+  @last_views.retain((other, _) => other != name)
   if not @names.any(other => @is_person_here(other)) {
     @names.clear()
     @computers.clear()
@@ -112,6 +110,11 @@ pub fn Model.wait(edit self, seconds: Int) {
 fn Model.act_off_air(edit self, name: Str, action: Action) -> Bool {
   if action is :look {
     @tell(name, @roll_call())
+    return true
+  }
+
+  if action is :why(asked) and @last_views.get(name) is some(view) {
+    @answer_why(name, view, asked)
     return true
   }
 
@@ -139,6 +142,11 @@ fn Model.act_off_air(edit self, name: Str, action: Action) -> Bool {
 
   @open_round(1)
   true
+}
+
+fn Model.answer_why(edit self, name: Str, view: View, asked: Town?) {
+  towns = [0, 1, 2, 3].filter(town => asked is none or asked == town)
+  @tell(name, towns.map(town => why(view, town)).join("\n\n"))
 }
 
 fn Model.lock(edit self, me: Int, chances: Forecast) {
@@ -263,6 +271,8 @@ fn Model.score_round(edit self) {
   for i in 0..@cast.size { @tell(copy @cast[i].name, "\n{@results(i)}\n") }
   if @round < @cast.size { return @begin_step() }
   @tell_all(standings.final_page(@cast.map(entrant => entrant.total)))
+  stayers = @cast.filter(entrant => @is_person_here(entrant.name))
+  @last_views = Map.of(stayers, entrant => (entrant.name, sky.seen_by(entrant.jacket)))
   @cast = []
   @tell_all("\n{@roll_call()}")
 }
