@@ -47,7 +47,7 @@
 - A computer needs no `next`, and nobody is told that it's ready. The results stay up until the people are ready, or the time runs out.
 - If someone joins a full studio that has no contest on, the computer that arrived last leaves, and then they walk in, last in the order. A studio of six people is full, and a join that's refused sends no computer away.
 - `why` goes by the asker's own map. By rules 2 and 8, it neither lists nor counts a storm in their color, even while the results are up. So its last line is their own odds, and not the true odds.
-- `why` takes one town's name or first letter, or none for all four in their usual order with a blank line between them. Any presenter may ask at any point in a contest. Anything else after `why` is refused, and so is `why` with no seat or no contest on.
+- `why` takes one town's name or first letter, or none for all four in their usual order with a blank line between them. Any presenter may ask at any point in a contest. Anything else after `why` is refused, and so is `why` with no seat. With no contest on, it's refused for all but those who played the studio's last contest to the end and haven't left since, whatever a newcomer's name is.
 - `why` gives each storm that can wet the town as the map draws it, its distance north or south and then east or west, leaving out a 0, and its chance of lasting and wetting the town, to the nearest percent. The likeliest comes first, and equal chances go by row from the top and then from the left. With none, it says only `The map shows no storm that can wet Corfe.`
 - The last line of `why` is worked out from the unrounded chances. One that's exactly halfway between two percentages may be rounded either way, but always as that presenter's own odds are.
 - While the results are up, `why` gives the answer from before the storms moved.

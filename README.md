@@ -18,7 +18,7 @@ Each player connects with any line-by-line client, such as `nc 127.0.0.1 9000`, 
 | `forecast 70 5 40 90` | In your turn, announces the chances for Ashby, Corfe, Dover and Elgin |
 | `revise 80 5 55 90`, `keep` | Once all have spoken, locks in your final chances in private |
 | `next` | Goes on to the next round, once you've read the results |
-| `why ashby`, `why a`, `why` | At any point in a contest, shows you the working behind your own odds for a town, or for all four |
+| `why ashby`, `why a`, `why` | At any point in a contest, or after it, shows you the working behind your own odds for a town, or for all four |
 | `look`, `rules`, `help`, `quit` | Shows your map again, explains how to read it, lists the commands, or leaves |
 
 A telnet client works too. Options at the start of a line, each the byte `FF`, one of `FB` to `FE` and one more byte that isn't a line ending, are ignored and not answered, though they count toward the line's 256 bytes. No other telnet sequence is understood.
@@ -40,7 +40,7 @@ On that map, `why ashby` answers:
     R5, 4 north: 33%
     Together they give 64%.
 
-Each line has a storm, where it is from the town, and its chance of lasting and wetting the town. Storms in your own color are neither listed nor counted, so the true odds may be higher. While the results are up, you get the answer from before the storms moved. Nobody else is told that you asked, and the clock keeps running.
+Each line has a storm, where it is from the town, and its chance of lasting and wetting the town. Storms in your own color are neither listed nor counted, so the true odds may be higher. While the results are up, you get the answer from before the storms moved. If you play to the end, you get the last round's answers until you leave or the studio's next contest starts. Nobody else is told that you asked, and the clock keeps running.
 
 A chance earns 10,000 points less the square of its miss, so 70% earns 9,100 if it rains and 5,100 if it doesn't. The announced chance counts once, and the final one three times.
 

@@ -16,8 +16,12 @@ pub type Studio {
   settings: Settings,
   members: List<Member> = [],  // the computers and whoever is connected, in order of arrival
   contest: Contest? = none,
+  last_contest: FinishedContest? = none,  // until the next one starts
 }
   claim @members.size <= max_presenters
+
+// Its people may still ask `why`. They're those who played to the end, and haven't left since.
+data FinishedContest { contest: Contest, people: List<Text> }
 
 pub fn Studio.new(settings: Settings) -> Studio { Studio { settings } }
 
@@ -47,6 +51,7 @@ pub fn Studio.join(edit self, edit mail: Mail, name: Str) {
 
 pub fn Studio.leave(edit self, edit mail: Mail, name: Str) {
   @members.retain(member => member != :person(name))
+  if edit @last_contest is some(last) { last.people.retain(person => person != name) }
   if edit @contest is some(contest) {
     contest.leave(edit mail, name)
     @clear_finished_contest(edit mail)
@@ -85,6 +90,8 @@ fn Studio.act_off_air(edit self, edit mail: Mail, name: Str, action: Action) {
     :dismiss(computer_name) => @dismiss(edit mail, computer_name)
     :start => @start_contest(edit mail, name)
     :look => mail.tell(name, @roll_call())
+    :why(town) if @last_contest is some(last) and last.people.has(name) =>
+      last.contest.why(edit mail, name, town)
     :why(_) | :forecast(_) | :revise(_) | :keep | :next =>
       fail refusal("There's no contest on. {@next_step()}")
   }
@@ -123,10 +130,12 @@ fn Studio.start_contest(edit self, edit mail: Mail, name: Str) {
   seed = @settings.seed else Seed.random()
   mail.tell_each(@people(), "{name} starts the contest.")
   @contest = Contest.start(edit mail, @members, seed, @settings.time_limit)
+  @last_contest = none
 }
 
 fn Studio.clear_finished_contest(edit self, edit mail: Mail) {
   if @contest is some(contest) and contest.is_over() {
+    @last_contest = FinishedContest { contest, people: @people() }
     @contest = none
     mail.tell_each(@people(), "\n{@roll_call()}")
   }
