@@ -1210,3 +1210,100 @@ test "the last round's why is only for those who played it, and only until the n
     }
   })
 }
+
+const warning = "Miss one more step and you'll lose your seat.\n"
+const quiet_goodbye = "You were quiet for too long. Goodbye.\n"
+
+fn with_quick_server(scenario: fn()) { with_flags(["--seed", "7", "--time-limit", "2s"], scenario) }
+
+// Sends these bytes, and returns all that arrives until this text does.
+fn send_until(connection: Str, typed: Str, awaited: Str) -> Text {
+  reply = write_bytes_until(connection, typed, 1m, so_far => so_far.bytes().contains(awaited))
+  expect reply.bytes().contains(awaited)
+  reply.bytes().utf8_lossy()
+}
+
+// The moves that this text asks for.
+fn moves_for(text: Str) -> Text {
+  prompts = [
+    ("YOUR TURN", "forecast 1 2 3 4"),
+    ("IN PRIVATE", "revise 1 2 3 4"),
+    ("Type 'next'", "next"),
+  ]
+  moves = text.lines().filter_map(line => {
+    prompts.first_where(prompt => line.starts_with(prompt.0)).map(prompt => "{prompt.1}\n")
+  })
+
+  moves.join("")
+}
+
+// Makes each move at once, and returns all that's sent up to the final standings.
+fn play_to_the_end(name: Str) -> Text {
+  var heard = "", news = ""
+  while not heard.contains("FINAL STANDINGS") {
+    reply = write_bytes(name, moves_for(news), 1m)
+    news = reply.bytes().utf8_lossy()
+    expect not reply.is_closed() and news != ""
+    heard.add(news)
+  }
+
+  heard
+}
+
+test "a stranger who makes no move is waited for three times, and then loses his seat" {
+  with_quick_server(() => {
+    _ = send("ann", "join ann{"\ninvite".repeat(5)}")
+    _ = send("mal", "join mal\nstart")
+    (anns, mals) = tasks.all(
+      () => play_to_the_end("ann"),
+      () => {
+        var heard = ""
+        for _ in 0..60 {
+          reply = write_bytes_until("mal", "look\nwhy a\ndance\n", 1s, _ => false)
+          heard.add(reply.bytes().utf8_lossy())
+          if reply.is_closed() { break }
+        }
+
+        heard
+      },
+    )
+
+    expect anns.count("Time's up.") == 3
+    expect not anns.contains(warning) and not anns.contains(quiet_goodbye)
+    steps = anns.split_text("Time's up.\n").list()
+    expect steps[1].starts_with("Dead air: mal") and steps[2].starts_with("\n=== THE STORMS MOVE")
+    expect steps[3].starts_with("\n=== ROUND 2") and steps[3].contains("\nmal has left.\n")
+    expect anns.contains("\n6. mal                       0\n")
+    expect anns.ends_with(
+      "In the studio: ann, careful-1, careful-2, careful-3, careful-4.\n{can_start}"
+    )
+
+    expect mals.split_text("Time's up.\n").map(step => step.count(warning)) == [0, 0, 1, 0]
+    expect mals.contains("=== ROUND 2") and mals.ends_with(quiet_goodbye)
+  })
+}
+
+test "someone who goes quiet among computers frees the studio after three steps" {
+  with_quick_server(() => {
+    last = write_bytes_until("mal", "join mal\n{"invite\n".repeat(5)}start\n", 1m, _ => false)
+    heard = last.bytes().utf8_lossy()
+    expect heard.count("Time's up.") == 3 and heard.ends_with(quiet_goodbye) and last.is_closed()
+    expect join("ann").contains("ann walks in. In the studio: ann.\n")
+  })
+}
+
+test "a move or a new contest wipes out the misses, and nobody is warned once it's over" {
+  with_quick_server(() => {
+    for typed in ["join ann\ninvite\ninvite\nstart\n", "next\n"] {
+      heard = send_until("ann", typed, "THE STORMS MOVE")
+      expect heard.count(warning) == 1 and heard.ends_with(warning)
+    }
+
+    last = send_until("ann", "next\n", "FINAL STANDINGS")
+    expect last.count("Time's up.") == 2
+      and not last.contains(warning)
+      and last.ends_with(can_start)
+    expect send_until("ann", "start\n", "Time's up.").ends_with("careful-2 has locked in.\n")
+    expect send("ann", "revise 1 2 3 4").starts_with("Locked:")
+  })
+}
