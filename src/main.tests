@@ -1307,3 +1307,34 @@ test "a move or a new contest wipes out the misses, and nobody is warned once it
     expect send("ann", "revise 1 2 3 4").starts_with("Locked:")
   })
 }
+
+// Makes this many moves at once, and then only listens. Returns all that's sent.
+fn play_then_go_quiet(name: Str, moves: Int) -> Text {
+  var heard = "", news = ""
+  while not heard.contains("FINAL STANDINGS") and not heard.ends_with(quiet_goodbye) {
+    is_playing = moves_for(heard).count("\n") <= moves
+    news = write_bytes(name, if is_playing { moves_for(news) } else { "" }, 1m).bytes().utf8_lossy()
+    expect news != ""
+    heard.add(news)
+  }
+
+  heard
+}
+
+type MoveCount = Int where 0 <= it <= 11
+
+test "whenever others go quiet, each costs me three time limits at most, and I keep my seat" (
+  moves: [MoveCount; 3],
+) {
+  quiet_count = each(1..=3)
+  with_quick_server(() => {
+    _ = send("ann", "join ann{"\ninvite".repeat(3 - quiet_count)}")
+    for i in 0..quiet_count { _ = join("p{i}") }
+    _ = write_bytes("p0", "start\n", 0s)
+    (heard, _) = tasks.all(
+      () => play_to_the_end("ann"),
+      () => tasks.map_index(quiet_count, i => play_then_go_quiet("p{i}", moves[i])),
+    )
+    expect heard.count("Time's up.") <= 3 * quiet_count and not heard.contains(warning)
+  })
+}

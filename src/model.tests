@@ -20,6 +20,7 @@ data Entrant {
   card: Card = Card {},
   earned: Standing = Standing { name: "" },
   is_ready: Bool = false,
+  misses: Int = 0,
 }
 
 fn Entrant.label(self) -> Text { "{@name} ({@jacket.name})" }
@@ -68,6 +69,7 @@ pub fn Model.act(edit self, name: Str, action: Action) -> Bool {
     :why(asked) => @answer_why(name, @sky().seen_by(@cast[me].jacket), asked)
     :forecast(chances) if me == @turns => {
       @cast[me].card.announced = chances
+      @cast[me].misses = 0
       @tell_all("{@cast[me].label()} says: {spelled_out(chances)}.")
       @turns += 1
       @begin_step()
@@ -76,6 +78,7 @@ pub fn Model.act(edit self, name: Str, action: Action) -> Bool {
     :keep if may_lock and card.announced is some(chances) => @lock(me, chances)
     :next if @weather is not none and not @cast[me].is_ready => {
       @cast[me].is_ready = true
+      @cast[me].misses = 0
       @tell_all("{name} is ready.")
       @go_on_if_nobody_is_awaited()
     }
@@ -103,8 +106,30 @@ pub fn Model.leave(edit self, name: Str) {
 pub fn Model.wait(edit self, seconds: Int) {
   @seconds_left -= seconds
   if @cast.is_empty() or @seconds_left > 0 { return }
+  awaited = @awaited()
+  for edit entrant in @cast {
+    if awaited.has(entrant.name) { entrant.misses += 1 }
+  }
+
+  late = @cast.filter(entrant => awaited.has(entrant.name))
   @tell_all("Time's up.")
   @go_on()
+
+  var last_heard = Map<Text, Text>()
+  for entrant in late {
+    if entrant.misses == 2 and not @cast.is_empty() {
+      @tell(entrant.name, "Miss one more step and you'll lose your seat.")
+    } else if entrant.misses == 3 {
+      @tell(entrant.name, "You were quiet for too long. Goodbye.")
+      last_heard[entrant.name] = @heard[entrant.name]
+    }
+  }
+
+  // Nobody hears anything after their goodbye.
+  for name, text in last_heard {
+    @leave(name)
+    @heard[name] = text
+  }
 }
 
 fn Model.act_off_air(edit self, name: Str, action: Action) -> Bool {
@@ -151,6 +176,7 @@ fn Model.answer_why(edit self, name: Str, view: View, asked: Town?) {
 
 fn Model.lock(edit self, me: Int, chances: Forecast) {
   @cast[me].card = Card { ..@cast[me].card, final: chances, is_locked: true }
+  @cast[me].misses = 0
   locker = @cast[me].name
   for name in copy @names {
     @tell(
@@ -196,7 +222,13 @@ fn Model.open_round(edit self, number: Int) {
   @round = number
   @turns = 0
   @weather = none
-  @cast = @cast.map(was => Entrant { name: was.name, jacket: was.jacket, total: was.total })
+  @cast = @cast.map(was => Entrant {
+    name: was.name,
+    jacket: was.jacket,
+    total: was.total,
+    misses: was.misses,
+  })
+
   var order = ""
   for i, entrant in @cast {
     order.add("{if i == 0 { "" } else if i == 3 { ",\n       " } else { ", " }}{entrant.label()}")
