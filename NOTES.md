@@ -1,5 +1,8 @@
 # Notes
 
+## Open questions
+- Should misses carry over into a contest that someone else starts? A new contest clears the count, as the owner asked, so rule 14 holds for each contest. Someone who goes quiet for the last two steps of one contest can cost three more time limits in the next.
+
 ## Rules that must always hold
 1. I never earn more on average by giving a final chance other than the one I believe, so the verdicts earn no points.
 2. My map never shows anything in my jacket's color, and shows everything else.
@@ -13,6 +16,8 @@
 10. A computer never keeps anyone waiting, and never takes my turn or my revision.
 11. Asking `why` changes nothing, the clock included, and nobody else is told that I asked.
 12. The last line of a town's `why` is just what the storms listed above it give together.
+13. `why` never lists or counts a storm in the color that I wore, even after the contest.
+14. Someone who goes quiet and stays quiet costs the rest of us at most three time limits in a contest.
 
 ## Other rules
 - A name, of a person or a studio, is 1 to 12 ASCII letters or digits. A person can't be called `nobody`, though a studio can. Names and commands are read in lower case, and a chance may end in `%`.
@@ -27,6 +32,7 @@
 - After each round, whoever spoke first goes to the end of the order.
 - Deadlines are checked once a second, and a move that arrives before that check still counts.
 - A presenter who runs out of time, or has left, announces nothing and earns nothing for that. They can still give a final forecast if they're there. Without a revision, the announcement stands as the final.
+- The warning for a second miss, and the goodbye for a third, come after all of that step's other news. A third miss costs the seat even if it ends the contest. Those who lose their seats together leave in speaking order, and don't hear of each other. Their seats and names are free at once, even if they aren't reading.
 - The others are told when someone locks in, but not whether they revised.
 - Nothing stops one person from taking two seats. Each seat counts as a presenter of its own, in rule 8 too.
 - Nobody can join a studio during its contest, and that includes a player who lost their connection. The contest goes on while any person is left, and those who left keep their place in the standings. When the last person leaves, the studio is gone at once, with its computers and any contest.

@@ -48,6 +48,8 @@ Whoever beat their own map by the most percentage points learned the most. Your 
 
 `--time-limit 90s` sets the time for each step, which is otherwise three minutes. `--seed 7` gives every contest the same maps, in place of new and secret ones. There are no accounts, and nothing is saved.
 
+You miss a step if its time runs out while it's waiting for your announcement, your revision or your `next`. After two misses in a row you're warned, if the contest is still on, and at the third you're disconnected, just as if you had quit. Only an accepted `forecast`, `revise`, `keep` or `next`, or a new contest, clears your count, and somebody else's turn neither counts nor clears it. So someone who goes quiet costs the others three time limits in a contest at most. A player who moves at the last moment can still slow a contest, by a time limit for each of their steps. That's three in each round and two in the last, so 17 with six presenters, or 51 minutes at the usual limit.
+
 Nothing stops one person from taking two seats, and the second shows them their hidden storms. So the game is for people who trust each other. `--seed` is for practice, since every studio then gets the same maps.
 
 ## Playing alone

@@ -248,6 +248,19 @@ pub fn Contest.leave(edit self, edit mail: Mail, name: Str) {
 
 pub fn Contest.is_overdue(self) -> Bool { Clock.monotonic() >= @deadline }
 
+// The people whose announcement, revision or `next` this step is waiting for, in speaking order.
+pub fn Contest.awaited(self) -> List<Text> {
+  var names = List<Text>()
+  for place, presenter in @presenters {
+    is_due = @round.speaker() == place
+      or @round.may_revise(place)
+      or (@outcome is not none and not presenter.is_ready)
+    if is_due and presenter.is_connected() { names.push(presenter.name) }
+  }
+
+  names
+}
+
 // If the time is up, goes on without whoever is being waited for.
 pub fn Contest.enforce_deadline(edit self, edit mail: Mail) {
   claim any Clock.monotonic() returned now {

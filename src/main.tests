@@ -76,6 +76,7 @@ test "the rules can be read without a seat" {
     rules = send("visitor", "rules")
     expect rules.contains("THE MAP has four towns")
     expect rules.contains("LEARNED THE MOST goes to whoever beat their own map")
+    expect rules.contains("Miss three and you lose your seat.")
   })
 }
 
@@ -704,7 +705,13 @@ test "a time limit of under a second is refused" {
 test "without --seed, each contest has new maps, even in the same studio" {
   with_flags(["--time-limit", "5s"], () => {
     first = start_contest()[0]
-    wait(2m)
+    for opener in 0..3 {
+      _ = play_round(cast[opener..] + cast[..opener])
+      if opener < 2 {
+        for name in cast { _ = send(name, "next") }
+      }
+    }
+
     expect receive("ann").contains("FINAL STANDINGS")
     second = send("ann", "start")
     expect first.contains("ROUND 1 OF 3") and second.contains("ROUND 1 OF 3")

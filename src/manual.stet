@@ -6,6 +6,8 @@ pub const welcome = """
   Type 'join NAME' to play, 'rules' to learn how, or 'help' for the commands.
   """
 
+pub const quiet_goodbye = "You were quiet for too long. Goodbye."
+
 pub const help = """
   join NAME [STUDIO]    take a seat, in the studio 'main' unless you name one
   invite [STYLE]        add a computer: sunny, stubborn or careful (the default)
@@ -41,6 +43,10 @@ pub const rules = """
   number that your map can't explain may be a storm in your color. Then everyone
   gets one private revision, the forecasts lock, and the storms move.
   Each presenter goes first in one round.
+
+  THE CLOCK: You miss a step if its time runs out while it's waiting for your
+  announcement, your revision or your 'next'. Miss two in a row and you're warned.
+  Miss three and you lose your seat. A move, or a new contest, clears your count.
 
   POINTS: A chance earns 10,000 less the square of its miss, so 70% earns 9,100
   if it rains and 5,100 if it doesn't. Your announcement counts once, and your

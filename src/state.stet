@@ -2,7 +2,7 @@
 // change runs on a draft, so a refusal or a panic leaves it as it was.
 import shared_state { SharedState, Table, Tx, Visitor }
 import tasks
-import ./command { Action }
+import ./command { Action, refusal }
 import ./mail { Mail }
 import ./studio { Settings, Studio }
 
@@ -15,21 +15,28 @@ pub shared port Shared = SharedState<State>
 // A player's place. Only one connection holds it at a time.
 pub data Seat { studio: Text, name: Text }
 
-// Woken when this seat's outbox gets more text.
-pub fn Seat.notify(self) -> tasks.Notify { output_added.derive_from_text("{@studio}/{@name}") }
+// One connection's hold on a seat. A quiet player's seat is free at once, so it may have a new
+// holder while the old one is still being sent their goodbye.
+pub data Pass { seat: Seat, number: Int }
+
+// Woken when this player's outbox gets more text.
+pub fn Pass.notify(self) -> tasks.Notify { output_added.derive(@number) }
 
 // If `is_last` is set, the connection ends once the text has been sent.
 pub data Outbox { text: Text = "", is_last: Bool = false }
 
-// Every row belongs to a connection, so the listener's limit on those bounds both tables.
+// Every row belongs to a connection, so the listener's limit on those bounds the tables.
 pub type State {
   settings: Settings,
   studios: Table<Text, Studio> = Table(),
-  outboxes: Table<Seat, Outbox> = Table(),
+  holders: Table<Seat, Pass> = Table(),
+  outboxes: Table<Pass, Outbox> = Table(),
+  passes_issued: Int = 0,
 }
 
 fn State.visit_tables(edit self, edit visitor: Visitor) {
   @studios.visit(edit visitor)
+  @holders.visit(edit visitor)
   @outboxes.visit(edit visitor)
 }
 
@@ -37,26 +44,37 @@ pub fn new(settings: Settings) -> SharedState<State> {
   shared_state.new(State { settings }, State.visit_tables)
 }
 
-pub fn State.join(edit self, edit tx: Tx, seat: Seat) {
+pub fn State.join(edit self, edit tx: Tx, seat: Seat) -> Pass {
   var mail = Mail {}
   @studios.get_or_insert(seat.studio, Studio(@settings)).join(edit mail, seat.name)
-  @outboxes.put(seat, Outbox {})
+  @passes_issued += 1
+  pass = Pass { seat, number: @passes_issued }
+  @holders.put(seat, pass)
+  @outboxes.put(pass, Outbox {})
   @deliver(edit tx, seat.studio, mail)
+  pass
 }
 
-pub fn State.act(edit self, edit tx: Tx, seat: Seat, action: Action) {
+pub fn State.act(edit self, edit tx: Tx, pass: Pass, action: Action) {
+  seat = @seat_held_by(pass) else fail refusal("You've lost your seat.")
   var mail = Mail {}
   @studios.at_to_edit(seat.studio).act(edit mail, seat.name, action)
   @deliver(edit tx, seat.studio, mail)
 }
 
-pub fn State.leave(edit self, edit tx: Tx, seat: Seat) {
+pub fn State.leave(edit self, edit tx: Tx, pass: Pass) {
+  @outboxes.remove(pass)
+  seat = @seat_held_by(pass) else return
   var mail = Mail {}
   edit studio = @studios.at_to_edit(seat.studio)
   studio.leave(edit mail, seat.name)
   if studio.is_empty() { @studios.remove(seat.studio) }
-  @outboxes.remove(seat)
+  @holders.remove(seat)
   @deliver(edit tx, seat.studio, mail)
+}
+
+fn State.seat_held_by(self, pass: Pass) -> Seat? {
+  if @holders.get(pass.seat) == pass { pass.seat } else { none }
 }
 
 // Runs until it's canceled. Each studio's work is isolated, so a bug in one can't end the server.
@@ -80,21 +98,27 @@ pub fn enforce_deadlines() {
 fn State.enforce_deadline(edit self, edit tx: Tx, name: Str) {
   var mail = Mail {}
   edit studio = @studios.get_to_edit(name) else return
-  studio.enforce_deadline(edit mail)
+  quiet = studio.enforce_deadline(edit mail)
+  if studio.is_empty() { @studios.remove(name) }
   @deliver(edit tx, name, mail)
+  for person in quiet {
+    seat = Seat { studio: name, name: person }
+    @outboxes.at_to_edit(@holders.at(seat)).is_last = true
+    @holders.remove(seat)
+  }
 }
 
-pub fn State.has_output(self, seat: Seat) -> Bool { not @outboxes.at(seat).text.is_empty() }
+pub fn State.has_output(self, pass: Pass) -> Bool { not @outboxes.at(pass).text.is_empty() }
 
-pub fn State.take_outbox(edit self, seat: Seat) -> Outbox {
-  replace(edit @outboxes.at_to_edit(seat), Outbox {})
+pub fn State.take_outbox(edit self, pass: Pass) -> Outbox {
+  replace(edit @outboxes.at_to_edit(pass), Outbox {})
 }
 
 fn State.deliver(edit self, edit tx: Tx, studio: Str, mail: Mail) {
   for letter in mail.letters {
-    seat = Seat { studio, name: letter.to }
-    @outboxes.at_to_edit(seat).add(letter.text)
-    tx.wake_all(seat.notify())
+    pass = @holders.at(Seat { studio, name: letter.to })
+    @outboxes.at_to_edit(pass).add(letter.text)
+    tx.wake_all(pass.notify())
   }
 }
 

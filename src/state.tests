@@ -1,9 +1,8 @@
 test "nothing is kept once a studio's last player has left" {
   var state = State { settings: Settings { seed: none, time_limit: 1m } }, tx = Tx.for_test()
-  seats = ["ann", "bob"].map(name => Seat { studio: "main", name })
-  for seat in seats { state.join(edit tx, seat) }
-  for seat in seats { state.leave(edit tx, seat) }
-  expect state.studios.is_empty() and state.outboxes.is_empty()
+  passes = ["ann", "bob"].map(name => state.join(edit tx, Seat { studio: "main", name }))
+  for pass in passes { state.leave(edit tx, pass) }
+  expect state.studios.is_empty() and state.holders.is_empty() and state.outboxes.is_empty()
 }
 
 test "an outbox that overflows ends with a goodbye, and takes no more" {
@@ -17,8 +16,7 @@ test "an outbox that overflows ends with a goodbye, and takes no more" {
 
 test "computers and their contest go with the last person" {
   var state = State { settings: Settings { seed: none, time_limit: 1m } }, tx = Tx.for_test()
-  seat = Seat { studio: "main", name: "ann" }
-  state.join(edit tx, seat)
+  pass = state.join(edit tx, Seat { studio: "main", name: "ann" })
   actions: List<Action> = [
     :invite(:sunny),
     :invite(:careful),
@@ -27,7 +25,32 @@ test "computers and their contest go with the last person" {
     :keep,
     :next,
   ]
-  for action in actions[..each(1..=6)] { state.act(edit tx, seat, action) }
-  state.leave(edit tx, seat)
-  expect state.studios.is_empty() and state.outboxes.is_empty()
+  for action in actions[..each(1..=6)] { state.act(edit tx, pass, action) }
+  state.leave(edit tx, pass)
+  expect state.studios.is_empty() and state.holders.is_empty() and state.outboxes.is_empty()
+}
+
+test "a quiet player's seat is free at once, and their connection can't touch its next holder" {
+  var state = State { settings: Settings { seed: none, time_limit: 1m } }, tx = Tx.for_test()
+  seat = Seat { studio: "main", name: "mal" }
+  first = state.join(edit tx, seat)
+  for action in [Action.invite(:sunny), :invite(:sunny), :start] {
+    state.act(edit tx, first, action)
+  }
+
+  for _ in 0..3 {
+    _ = tasks.sleep(1m)
+    state.enforce_deadline(edit tx, "main")
+  }
+
+  expect state.studios.is_empty() and state.holders.is_empty()
+  second = state.join(edit tx, seat)
+  expect state.act(edit tx, first, :invite(:sunny)) fails command.Refusal { .. }
+  last = state.take_outbox(first)
+  expect last.is_last and last.text.ends_with("\nYou were quiet for too long. Goodbye.\n")
+  state.leave(edit tx, first)
+
+  state.act(edit tx, second, :look)
+  news = state.take_outbox(second)
+  expect not news.is_last and news.text.lines().size == 4 and news.text.count("studio: mal.") == 2
 }

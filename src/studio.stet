@@ -3,11 +3,13 @@ import ./command { Action, refusal }
 import ./computer { Style }
 import ./contest { Contest }
 import ./mail { Mail }
+import ./manual
 import ./member { Member }
 import ./seed { Seed }
 
 const min_presenters = 3
 const max_presenters = 6
+const max_misses = 3  // Whoever misses this many steps in a row loses their seat.
 
 // What whoever runs the server has chosen.
 pub data Settings { seed: Seed?, time_limit: Duration }
@@ -16,6 +18,8 @@ pub type Studio {
   settings: Settings,
   members: List<Member> = [],  // the computers and whoever is connected, in order of arrival
   contest: Contest? = none,
+  // a person's name for each step that they've missed since their last move
+  misses: List<Text> = [],
   last_contest: FinishedContest? = none,  // until the next one starts
 }
   claim @members.size <= max_presenters
@@ -73,15 +77,39 @@ pub fn Studio.act(edit self, edit mail: Mail, name: Str, action: Action) {
     :next => contest.get_ready(edit mail, name)
   }
 
+  if action is :forecast(_) | :revise(_) | :keep | :next { @misses.retain(late => late != name) }
   @clear_finished_contest(edit mail)
 }
 
 pub fn Studio.is_overdue(self) -> Bool { @contest is some(contest) and contest.is_overdue() }
 
-pub fn Studio.enforce_deadline(edit self, edit mail: Mail) {
-  edit contest = @contest else return
+// Returns the people who lost their seats by it.
+pub fn Studio.enforce_deadline(edit self, edit mail: Mail) -> List<Text> {
+  edit contest = @contest else return []
+  if not contest.is_overdue() { return [] }
+  late = contest.awaited()
   contest.enforce_deadline(edit mail)
   @clear_finished_contest(edit mail)
+
+  @misses.extend(late)
+  if @contest is not none {
+    warned = late.filter(name => @misses_by(name) == max_misses - 1)
+    mail.tell_each(warned, "Miss one more step and you'll lose your seat.")
+  }
+
+  quiet = late.filter(name => @misses_by(name) >= max_misses)
+  @send_away(edit mail, quiet)
+  quiet
+}
+
+fn Studio.misses_by(self, name: Str) -> Int { @misses.count(late => late == name) }
+
+// The goodbye is the last that they're told, so they don't hear each other leave.
+fn Studio.send_away(edit self, edit mail: Mail, names: [Text]) {
+  mail.tell_each(names, manual.quiet_goodbye)
+  var afterwards = Mail {}
+  for name in names { @leave(edit afterwards, name) }
+  mail.letters.extend(afterwards.letters.filter(letter => not names.has(letter.to)))
 }
 
 fn Studio.act_off_air(edit self, edit mail: Mail, name: Str, action: Action) {
@@ -130,6 +158,7 @@ fn Studio.start_contest(edit self, edit mail: Mail, name: Str) {
   seed = @settings.seed else Seed.random()
   mail.tell_each(@people(), "{name} starts the contest.")
   @contest = Contest.start(edit mail, @members, seed, @settings.time_limit)
+  @misses.clear()
   @last_contest = none
 }
 

@@ -15,6 +15,7 @@ test "whatever players do, the contest ends, and no map shows its reader's color
   seed: Seed,
   last_player: Player,
   steps: List<Step>,
+  stayer: Player?,
 ) {
   cast = List.filled_by(max(last_player + 1, 3), i => "p{i}")
   var studio = Studio(Settings { seed, time_limit: 1m }), mail = Mail {}
@@ -33,7 +34,17 @@ test "whatever players do, the contest ends, and no map shows its reader's color
   }
 
   // Each round has a turn for each presenter, the revisions and the results.
-  for _ in 0..cast.size * (cast.size + 2) { studio.wait_a_minute(edit mail) }
+  for _ in 0..cast.size * (cast.size + 2) {
+    // Those who stay quiet lose their seats, so it takes someone who moves to see the end.
+    if stayer is some(player) and studio.people().has("p{player}") {
+      for move in [Action.forecast([1, 2, 3, 4]), :revise([1, 2, 3, 4]), :next] {
+        studio.act(edit mail, "p{player}", move) catch Refusal(_) {}
+      }
+    }
+
+    studio.wait_a_minute(edit mail)
+  }
+
   expect studio.contest is none
 
   for i, name in cast {
@@ -48,7 +59,7 @@ test "whatever players do, the contest ends, and no map shows its reader's color
 
 fn Studio.wait_a_minute(edit self, edit mail: Mail) {
   _ = tasks.sleep(1m)
-  @enforce_deadline(edit mail)
+  _ = @enforce_deadline(edit mail)
 }
 
 fn started_studio(edit mail: Mail, seed: Seed?) -> Studio {
@@ -77,8 +88,8 @@ test "a move that just beats the deadline doesn't cost the next presenter their 
   studio.act(edit mail, "ann", :forecast([1, 2, 3, 4]))
 
   var later = Mail {}
-  studio.enforce_deadline(edit later)
-  expect later.letters.is_empty()
+  _ = studio.enforce_deadline(edit later)
+  expect later.letters.is_empty() and studio.misses.is_empty()
 }
 
 // Gives every round the same dice, so that the model knows the weather.
@@ -90,16 +101,17 @@ LoadedDice is Random {
   fn bytes(self, count: Int) -> List<u8> { List.filled_by(count, i => @seed.le_bytes()[i % 8]) }
 }
 
-// Makes 600 random moves in a studio and in the model, and compares what everyone is sent after
+// Makes 900 random moves in a studio and in the model, and compares what everyone is sent after
 // each. There are `crowd` people who may join. Returns the number of contests that somebody saw to
 // the end.
 fn play_beside_model(seed: u64, luck: u64, crowd: Int = 7) -> Int {
   var studio = Studio(Settings { seed: Seed(seed), time_limit: 1s * limit_seconds })
   var model = Model(seed, luck), rng = random.new(luck), finished = 0
   with Random = LoadedDice { seed: luck } {
-    for _ in 0..600 {
+    for _ in 0..900 {
       var mail = Mail {}
       make_random_move(edit studio, edit mail, edit model, edit rng, crowd)
+      if studio.is_empty() { studio = Studio(studio.settings) }  // The server would drop it.
 
       var heard = Map<Text, Text>()
       for letter in mail.letters { heard.get_or_insert(letter.to, "").add(letter.text) }
@@ -125,13 +137,12 @@ fn make_random_move(
   if roll < 6 {
     seconds = [1, limit_seconds - 1, limit_seconds][roll % 3]
     _ = tasks.sleep(1s * seconds)
-    if studio.is_overdue() or rng.chance(0.5) { studio.enforce_deadline(edit mail) }
+    if studio.is_overdue() or rng.chance(0.5) { _ = studio.enforce_deadline(edit mail) }
     model.wait(seconds)
   } else if not model.names.has(name) {
     expect is_accepted(() => studio.join(edit mail, name)) == model.join(name)
   } else if roll < 7 {
     studio.leave(edit mail, name)
-    if studio.is_empty() { studio = Studio(studio.settings) }  // The server would drop it.
     model.leave(name)
   } else {
     var chances: Forecast = [0; 4]

@@ -5,7 +5,7 @@ import tasks
 import server/listener
 import ./command { Refusal, refusal }
 import ./manual
-import ./state { Outbox, Seat, Shared }
+import ./state { Outbox, Pass, Seat, Shared }
 
 const max_line_size = 256
 
@@ -20,10 +20,10 @@ pub const options: listener.Options = listener.Options {
 }
 
 // However a connection ends, even in a panic, its Player is dropped, and that frees the seat.
-unique type Player { seat: Seat } cleanup leave(seat)
+unique type Player { pass: Pass } cleanup leave(pass)
 
-fn leave(seat: Seat) {
-  shared_state.change(Shared, (state, tx) => state.leave(edit tx, seat))
+fn leave(pass: Pass) {
+  shared_state.change(Shared, (state, tx) => state.leave(edit tx, pass))
 }
 
 type Session {
@@ -55,7 +55,7 @@ pub fn handle_connection(edit connection: listener.Connection) {
 // A player who has quit gives up their seat here, so that no news can come after the last of it.
 fn Session.take_news(edit self) -> Outbox {
   player = @player else return Outbox {}
-  news = shared_state.change(Shared, (state, _) => state.take_outbox(player.seat))
+  news = shared_state.change(Shared, (state, _) => state.take_outbox(player.pass))
   if @has_quit { @player = none }
   news
 }
@@ -87,8 +87,8 @@ fn Session.read_line(self, edit connection: listener.Connection) -> List<u8>? {
   player = @player else return connection.read_line(max_line_size)
   connection.read_line_or(
     max_line_size,
-    player.seat.notify(),
-    () => shared_state.read(Shared, state => state.has_output(player.seat)),
+    player.pass.notify(),
+    () => shared_state.read(Shared, state => state.has_output(player.pass)),
   )
 }
 
@@ -104,13 +104,13 @@ fn Session.run(edit self, line: Str) -> Text? {
     :join(name, studio) => {
       if @player is not none { fail refusal("You already have a seat.") }
       seat = Seat { studio, name }
-      shared_state.change(Shared, (state, tx) => state.join(edit tx, seat))
-      @player = Player { seat }
+      pass = shared_state.change(Shared, (state, tx) => state.join(edit tx, seat))
+      @player = Player { pass }
       none
     }
     :act(action) => {
       player = @player else fail refusal("Take a seat first, with 'join NAME'.")
-      shared_state.change(Shared, (state, tx) => state.act(edit tx, player.seat, action))
+      shared_state.change(Shared, (state, tx) => state.act(edit tx, player.pass, action))
       none
     }
   }
@@ -121,7 +121,7 @@ pub fn send_goodbye(socket: net.Conn, reason: listener.EndReason) {
   match reason {
     :full => _ = Net.write(socket, "The server is full. Try again later.\n")
     :draining => _ = Net.write(socket, "The server is shutting down. Goodbye.\n")
-    :idle => _ = Net.write(socket, "You were quiet for too long. Goodbye.\n")
+    :idle => _ = Net.write(socket, "{manual.quiet_goodbye}\n")
     :too_long | :stopped(_) | :closed | :aborted => {}
   }
 }
