@@ -1,0 +1,93 @@
+#!/usr/bin/env python3
+"""Floods a slow reader's studio with comings and goings, in several ways, on the built server.
+
+He has to keep his seat and end up with the right roll call, and a newcomer has to get in.
+"""
+import concurrent.futures
+import contextlib
+import os
+import select
+import socket
+import struct
+import subprocess
+import threading
+import time
+
+PORT = int(os.environ["PORT"])
+SECONDS = int(os.environ.get("FLOOD_SECONDS", 5))
+
+
+def connect():
+    return socket.create_connection(("127.0.0.1", PORT))
+
+
+class Player:
+    """Reads in the background, 1,000 bytes at a time, with this pause after each read."""
+
+    def __init__(self, name, studio, pause=0):
+        self.socket, self.heard = connect(), bytearray()
+        self.reader = threading.Thread(target=self.read, args=[pause], daemon=True)
+        self.reader.start()
+        self.socket.sendall(f"join {name} {studio}\n".encode())
+        self.wait_for(f"{name} walks in.")
+
+    def read(self, pause):
+        with contextlib.suppress(ConnectionError):
+            while more := self.socket.recv(1000):
+                self.heard += more
+                time.sleep(pause)
+
+    def wait_for(self, text):
+        give_up = time.monotonic() + 20
+        while text.encode() not in self.heard:
+            assert time.monotonic() < give_up, f"no {text!r}, after {bytes(self.heard[-200:])}"
+            time.sleep(0.02)
+
+
+def invite_and_dismiss(studio, end):
+    mal, unsent = Player("mal", studio), b""
+    while time.monotonic() < end:
+        if select.select([], [mal.socket], [], 0.1)[1]:
+            unsent = unsent or b"invite\ndismiss careful-1\n" * 100
+            unsent = unsent[mal.socket.send(unsent, socket.MSG_DONTWAIT):]
+    mal.socket.shutdown(socket.SHUT_RDWR)
+    mal.reader.join()
+    mal.socket.close()
+
+
+def join_and_quit(studio, end):
+    while time.monotonic() < end:
+        with connect() as mal, mal.makefile() as lines:
+            mal.sendall(f"join mal {studio}\nquit\n".encode())
+            assert "mal walks in." in lines.read()
+
+
+def join_and_reset(studio, end):
+    """mal waits for no reply, and the server has one left to send when it finds him gone."""
+    while time.monotonic() < end:
+        with connect() as mal:
+            mal.recv(1000)
+            mal.setsockopt(socket.SOL_SOCKET, socket.SO_LINGER, struct.pack("ii", 1, 0))
+            mal.sendall(f"help\njoin mal {studio}\nquit\n".encode())
+
+
+def check(flood):
+    studio = flood.__name__.split("_")[-1]
+    bob = Player("bob", studio, pause=0.1)
+    flood(studio, time.monotonic() + SECONDS)
+
+    cy = Player("cy", studio)
+    cy.wait_for("In the studio: bob, cy.")
+    cy.socket.sendall(b"quit\n")
+    bob.wait_for("cy has left. In the studio: bob.\n")
+    assert bob.heard.count(b" walks in.") == bob.heard.count(b" has left.") + 1
+
+
+server = subprocess.Popen(
+    [os.environ["PROGRAM"], "--listen", f"127.0.0.1:{PORT}"], stdout=subprocess.PIPE, text=True)
+try:
+    assert server.stdout.readline().startswith("listening on")
+    with concurrent.futures.ThreadPoolExecutor() as pool:
+        list(pool.map(check, [invite_and_dismiss, join_and_quit, join_and_reset]))
+finally:
+    server.kill()
