@@ -1345,3 +1345,57 @@ test "whenever others go quiet, each costs me three time limits at most, and I k
     expect heard.count("Time's up.") <= 3 * quiet_count and not heard.contains(warning)
   })
 }
+
+// Reads 10 KB a second, and makes each move once its prompt has been read. Returns all that's sent,
+// up to the final standings.
+fn play_slowly(name: Str) -> Text {
+  var heard = "", news = ""
+  while not news.contains("FINAL STANDINGS") {
+    reply = write_bytes(name, moves_for(news), 10ms)
+    expect not reply.is_closed()
+    news = reply.bytes().utf8_lossy()
+    heard.add(news)
+    _ = tasks.sleep(100us * news.size)
+  }
+
+  heard
+}
+
+// What a flooder sends after each `join`, and how many times they connect.
+table Flood | lines: Str                              | repeats: Int | visits: Int {
+  computers | "invite stubborn\ndismiss stubborn-1\n" | 300          | 1
+  quits     | "quit\n"                                | 1            | 300
+  crowding  | "invite stubborn\n"                     | 4            | 50
+  chatter   | "look\nwhy\nrules\ndance\n"             | 20           | 1
+}
+
+fn Flood.run(self, name: Str) {
+  for _ in 0..@visits {
+    typed = "join {name}\n{@lines.repeat(@repeats)}help\n"
+    _ = write_bytes_until(name, typed, 5m, reply => reply.bytes().ends_with(" leave\n"))
+    close(name)
+  }
+}
+
+test "whatever others send, a player who reads 10 KB a second and makes his moves keeps his seat" {
+  floods = [each(Flood.all), each(Flood.all)]
+  flooders = each(2, 4)
+  with_quick_server(() => {
+    _ = join("bob")
+    (heard, _) = tasks.all(
+      () => play_slowly("bob"),
+      () => {
+        tasks.each_index(flooders, i => floods[i % 2].run("flooder0000{i}"))
+
+        // The contest's news comes behind the flood's, and its clock doesn't wait.
+        _ = send_until("mal", "join mal\ninvite\nstart\nquit\n", "Goodbye.")
+      },
+    )
+
+    // He has heard every coming and going, so they add up to his last roll call.
+    (before, after) = heard.cut_text("mal starts the contest.")
+    seated = before.lines().last_where(line => line.contains("In the studio")) else ""
+    expect before.count(" walks in.") - before.count(" has left.") == seated.count(",")
+    expect (after else "").contains("\nIn the studio: bob, ") and not heard.contains(warning)
+  })
+}
