@@ -18,6 +18,7 @@
 12. The last line of a town's `why` is just what the storms listed above it give together.
 13. `why` never lists or counts a storm in the color that I wore, even after the contest.
 14. Someone who goes quiet and stays quiet costs the rest of us at most three time limits in a contest.
+15. If I keep reading, at 10 KB a second or more, and make my moves, nothing that others send costs me my seat.
 
 ## Other rules
 - A name, of a person or a studio, is 1 to 12 ASCII letters or digits. A person can't be called `nobody`, though a studio can. Names and commands are read in lower case, and a chance may end in `%`.

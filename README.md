@@ -50,6 +50,8 @@ Whoever beat their own map by the most percentage points learned the most. Your 
 
 You miss a step if its time runs out while it's waiting for your announcement, your revision or your `next`. After two misses in a row you're warned, if the contest is still on, and at the third you're disconnected, just as if you had quit. Only an accepted `forecast`, `revise`, `keep` or `next`, or a new contest, clears your count, and somebody else's turn neither counts nor clears it. So someone who goes quiet costs the others three time limits in a contest at most. A player who moves at the last moment can still slow a contest, by a time limit for each of their steps. That's three in each round and two in the last, so 17 with six presenters, or 51 minutes at the usual limit.
 
+A studio takes 120 comings and goings at once, and then 50 a second. Past that, each `join`, `invite` or `dismiss` still takes effect, but whoever typed it waits a moment for the reply, and for their next line to be read. Everyone hears every one, and a player who reads at 10 KB a second keeps up, however long a flood lasts. Someone who stops reading may be dropped, and never delays anyone.
+
 Nothing stops one person from taking two seats, and the second shows them their hidden storms. So the game is for people who trust each other. `--seed` is for practice, since every studio then gets the same maps.
 
 ## Playing alone

@@ -951,7 +951,10 @@ test "a burst of invitations and dismissals doesn't overflow the outbox of someo
   with_ann_after([], () => {
     _ = join("bob")
     burst = "invite\ndismiss careful-1\n".repeat(400)
-    heard = tasks.map([("ann", ""), ("bob", burst[..])], ((name, lines)) => send(name, lines))
+    heard = tasks.map([("ann", ""), ("bob", burst[..])], ((name, lines)) => {
+      write_bytes(name, lines, 20s).bytes().utf8_lossy()
+    })
+
     expect heard.all(text => text.size > 64 << 10 and text.count("careful-1 has left.") == 400)
   })
 }
@@ -1397,5 +1400,58 @@ test "whatever others send, a player who reads 10 KB a second and makes his move
     seated = before.lines().last_where(line => line.contains("In the studio")) else ""
     expect before.count(" walks in.") - before.count(" has left.") == seated.count(",")
     expect (after else "").contains("\nIn the studio: bob, ") and not heard.contains(warning)
+  })
+}
+
+fn send_timed(connection: Str, line: Str) -> (Text, Int) {
+  began = checkpoint().at
+  reply = send(connection, line)
+  (reply, checkpoint().at - began)
+}
+
+test "fifty comings and fifty goings work at once, and again a few seconds after a flood" {
+  with_ann_after([], () => {
+    _ = join("bob")
+    _ = receive("ann")
+    pair = "invite\ndismiss careful-1\n"
+    (_, usual_ms) = send_timed("bob", "look")
+    for _ in 0..2 {
+      (heard, ms) = send_timed("bob", pair.repeat(50))
+      expect ms < usual_ms + 20  // Each one that was slowed would add 20 ms.
+      expect heard.count("careful-1 walks in.") == 50 and heard.count("careful-1 has left.") == 50
+      expect receive("ann") == heard
+
+      _ = send_until("bob", "{pair.repeat(200)}help\n", "join NAME")
+      _ = receive("ann")
+      wait(3s)
+    }
+  })
+}
+
+// bob has sent minutes' worth of comings and goings, and ann isn't reading.
+fn with_flood_under_way(scenario: fn()) {
+  with_ann_after([], () => {
+    _ = send("bob", "join bob\n{"invite\ndismiss careful-1\n".repeat(2500)}")
+    wait(1s)
+    scenario()
+  })
+}
+
+test "a flood keeps nobody else waiting" {
+  with_flood_under_way(() => {
+    _ = receive("cy")
+    (heard, ms) = send_timed("cy", "join cy\n{"look\n".repeat(50)}quit")
+    expect heard.contains("cy walks in.") and heard.ends_with("Goodbye.\n") and ms < 200
+  })
+}
+
+test "a shutdown doesn't wait for a flood to end" {
+  with_flood_under_way(() => {
+    since = checkpoint()
+    send_sigterm()
+    expect since.exit_codes() == [0] and checkpoint().at - since.at < 1000
+    for name in ["ann", "bob"] {
+      expect receive(name).ends_with("The server is shutting down. Goodbye.\n")
+    }
   })
 }

@@ -108,6 +108,8 @@ fn State.enforce_deadline(edit self, edit tx: Tx, name: Str) {
   }
 }
 
+pub fn State.pause(self, studio: Str) -> Duration { @studios.at(studio).pause() }
+
 pub fn State.has_output(self, pass: Pass) -> Bool { not @outboxes.at(pass).text.is_empty() }
 
 pub fn State.take_outbox(edit self, pass: Pass) -> Outbox {

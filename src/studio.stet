@@ -5,6 +5,7 @@ import ./contest { Contest }
 import ./mail { Mail }
 import ./manual
 import ./member { Member }
+import ./pace { Pace }
 import ./seed { Seed }
 
 const min_presenters = 3
@@ -17,6 +18,7 @@ pub data Settings { seed: Seed?, time_limit: Duration }
 pub type Studio {
   settings: Settings,
   members: List<Member> = [],  // the computers and whoever is connected, in order of arrival
+  pace: Pace = Pace(),
   contest: Contest? = none,
   // a person's name for each step that they've missed since their last move
   misses: List<Text> = [],
@@ -31,6 +33,8 @@ pub fn Studio.new(settings: Settings) -> Studio { Studio { settings } }
 
 // Computers don't keep a studio open.
 pub fn Studio.is_empty(self) -> Bool { @people().is_empty() }
+
+pub fn Studio.pause(self) -> Duration { @pace.pause(Clock.monotonic()) }
 
 pub fn Studio.join(edit self, edit mail: Mail, name: Str) {
   if @contest is not none {
@@ -145,10 +149,12 @@ fn Studio.walk_in(edit self, edit mail: Mail, member: Member) {
   proved require @members.size < max_presenters
 
   @members.push(member)
+  @pace.count_one(Clock.monotonic())
   mail.tell_each(@people(), "{member.name()} walks in. {@roll_call()}")
 }
 
-fn Studio.tell_departure(self, edit mail: Mail, name: Str) {
+fn Studio.tell_departure(edit self, edit mail: Mail, name: Str) {
+  @pace.count_one(Clock.monotonic())
   mail.tell_each(@people(), "{name} has left. {@roll_call()}")
 }
 

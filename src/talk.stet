@@ -71,7 +71,7 @@ fn Session.answer_line(edit self, edit connection: listener.Connection) -> Text?
 
   typed = without_telnet_options(try line).utf8_lossy()
   if replace(edit @is_line_too_long, false) { fail refusal("That line is too long.") }
-  if typed.is_blank() { none } else { @run(typed) }
+  if typed.is_blank() { none } else { @run(edit connection, typed) }
 }
 
 // Some clients open by offering or asking for options, as IAC, then WILL, WONT, DO or DONT, and a
@@ -93,7 +93,7 @@ fn Session.read_line(self, edit connection: listener.Connection) -> List<u8>? {
 }
 
 // Returns the reply, or none if that went to the player's outbox.
-fn Session.run(edit self, line: Str) -> Text? {
+fn Session.run(edit self, edit connection: listener.Connection, line: Str) -> Text? {
   match command.parse(line) {
     :rules => manual.rules
     :help => manual.help
@@ -106,14 +106,30 @@ fn Session.run(edit self, line: Str) -> Text? {
       seat = Seat { studio, name }
       pass = shared_state.change(Shared, (state, tx) => state.join(edit tx, seat))
       @player = Player { pass }
+      keep_pace(edit connection, studio)
       none
     }
     :act(action) => {
       player = @player else fail refusal("Take a seat first, with 'join NAME'.")
       shared_state.change(Shared, (state, tx) => state.act(edit tx, player.pass, action))
+      if action is :invite(_) | :dismiss(_) { keep_pace(edit connection, player.pass.seat.studio) }
       none
     }
   }
+}
+
+// Slows a flood of comings and goings. Whoever caused one waits afterwards, in their seat, so no
+// more than six can be waiting, and a newcomer is never stuck behind a flood of connections.
+fn keep_pace(edit connection: listener.Connection, studio: Str) {
+  pause = shared_state.read(Shared, state => state.pause(studio))
+  if pause == 0s { return }
+
+  // The flush comes last, or a client could skip the wait by resetting its connection.
+  _ = tasks.sleep(pause)
+  connection.flush()
+
+  // A shutdown would otherwise wait while the rest of the flood is answered.
+  if listener.is_draining() { fail listener.EndReason.draining }
 }
 
 // The listener calls this whenever a connection ends, unless handle_connection returned normally.

@@ -6,6 +6,7 @@ He has to keep his seat and end up with the right roll call, and a newcomer has 
 import concurrent.futures
 import contextlib
 import os
+import re
 import select
 import socket
 import struct
@@ -37,11 +38,12 @@ class Player:
                 self.heard += more
                 time.sleep(pause)
 
-    def wait_for(self, text):
+    def wait_for(self, pattern):
         give_up = time.monotonic() + 20
-        while text.encode() not in self.heard:
-            assert time.monotonic() < give_up, f"no {text!r}, after {bytes(self.heard[-200:])}"
+        while not (found := re.search(pattern, self.heard.decode())):
+            assert time.monotonic() < give_up, f"no {pattern!r}, after {bytes(self.heard[-200:])}"
             time.sleep(0.02)
+        return found
 
 
 def invite_and_dismiss(studio, end):
@@ -76,11 +78,12 @@ def check(flood):
     bob = Player("bob", studio, pause=0.1)
     flood(studio, time.monotonic() + SECONDS)
 
+    # mal may have been cut off between inviting a computer and dismissing it.
     cy = Player("cy", studio)
-    cy.wait_for("In the studio: bob, cy.")
+    roll_call = cy.wait_for(r"In the studio: bob, (?!.*mal).*\n")[0]
     cy.socket.sendall(b"quit\n")
-    bob.wait_for("cy has left. In the studio: bob.\n")
-    assert bob.heard.count(b" walks in.") == bob.heard.count(b" has left.") + 1
+    bob.wait_for(re.escape("cy has left. " + roll_call.replace(", cy", "")))
+    assert bob.heard.count(b" walks in.") == bob.heard.count(b" has left.") + roll_call.count(",")
 
 
 server = subprocess.Popen(

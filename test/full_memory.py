@@ -63,8 +63,8 @@ def check_full_memory(line):
     players.pop().close()  # This leaves a place for visitors.
 
     flood(players, line)
-    for studio in range(len(players) // 5):
-        for _ in range(250):  # That's enough to fill an outbox.
+    for _ in range(250):  # That's enough to fill an outbox.
+        for studio in range(len(players) // 5):
             visit(studio)
     ask(honest, "look", "In the studio: ann.")
 
