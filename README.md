@@ -71,7 +71,7 @@ Connect, take a seat and invite two or more computer presenters:
 A computer wears a jacket, misses the storms in its color and is scored like anyone else. It moves at once, so the contest goes at your pace. If someone joins a full studio between contests, the computer that arrived last gives up its seat. To practice apart from others, name a studio, as in `join ann practice`.
 
 ## What's proved
-The proofs cover a contest's own rules. Reading commands, seating people and computers, and sending each player the messages that they're due are only tested. So is working out odds from storms, wherever odds come up below.
+The proofs cover a contest's own rules, and when a studio takes a person's seat away. Reading commands, seating people and computers, and sending each player the messages that they're due are only tested. So is working out odds from storms, wherever odds come up below.
 
 - **Honest odds earn the most.** Whatever you believe, even if it isn't a whole percentage, a chance that's nearer to it earns more points on average. That holds for each town, announced or final, whatever your other chances are. Giving no forecast never earns more.
 - **You're paid for your own forecasts, by that rule.** What you announce or lock in is recorded as yours. Your total starts at 0, and changes only as the weather moves, by what those forecasts earn. Printing the points and ranking them are only tested.
@@ -80,9 +80,10 @@ The proofs cover a contest's own rules. Reading commands, seating people and com
 - **Before the weather moves, the opening map, `look` and `why` give away no secret.** Each would be the same, to the letter, if the storms hidden from you or anyone's revision were different. That no other message gives one away is only tested, apart from the next two rules.
 - **When you lock in, the others are told only that you have,** unless you're the last, and the results follow.
 - **A computer's moves give away only its announcement.** When it locks in, you're told only that it has.
-- **Asking `why` changes nothing in a contest, and nobody else is told.** The answer is the same at every step of a round, and even with the results up it doesn't depend on the storms in your color. Its search for a town's storms finds all of those on your map that can wet that town, and no others. Writing the answer is only tested: that it lists those storms, for the town that you asked about, in order and with the right chances and total.
+- **Asking `why` changes nothing in a contest, and nobody else is told.** The answer is the same at every step of a round, and even with the results up or the contest over it doesn't depend on the storms in your color. Who may still ask after a contest is only tested. Its search for a town's storms finds all of those on your map that can wet that town, and no others. Writing the answer is only tested: that it lists those storms, for the town that you asked about, in order and with the right chances and total.
 - **A round takes announcements one at a time, in order, and then one revision each.** Your announcement is accepted in your turn, and your revision once all have spoken. At any other time they're refused, and change nothing. An announcement or a locked forecast never changes, and the weather moves once, after every forecast is locked. That you hear the earlier forecasts is only tested.
 - **Nobody speaks for you.** You lose your turn or your revision only if you've left or been disconnected, or the time for that step has run out. Even then no forecast is made up for you: your turn passes in silence, or your announcement stands. No computer takes your turn, your revision or your place in a contest.
+- **A studio takes your seat only if you leave, or miss a third step.** You miss a step just when its time runs out while it's waiting for you, and only your own accepted move or a new contest clears your count. The third miss always costs the seat. The warning, closing the connection, and that no flood can get a steady reader disconnected or make them miss three steps are only tested.
 - **A computer never cheats.** Its announcement and its final forecast are just what the table of styles gives, from its own map and the round's announcements. The storms in its color, anyone's revision and the weather play no part.
 - **Nobody waits for a computer.** It makes each move as soon as that move is due. While any person is there, one of them has the turn, a revision to make or results to finish reading.
 - **The seed fixes each round's map, but not its weather.** The storms move by fresh dice, which neither a forecast nor the seed can sway. The code that writes messages can't read the seed's number. That the rounds' maps differ, and that the storms move by the odds that players are told, are only tested.

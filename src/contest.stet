@@ -250,6 +250,12 @@ pub fn Contest.is_overdue(self) -> Bool { Clock.monotonic() >= @deadline }
 
 // The people whose announcement, revision or `next` this step is waiting for, in speaking order.
 pub fn Contest.awaited(self) -> List<Text> {
+  claim every name: Text {
+    result.has(name) == any place, presenter in @presenters {
+      presenter.name == name and is_person_here(presenter) and has_move(self, place)
+    }
+  }
+
   var names = List<Text>()
   for place, presenter in @presenters {
     is_due = @round.speaker() == place

@@ -25,6 +25,15 @@ pub type Studio {
   last_contest: FinishedContest? = none,  // until the next one starts
 }
   claim @members.size <= max_presenters
+  // Nothing that anyone sends costs another person their seat, or counts as their miss.
+  claim every pub method except [leave, enforce_deadline] {
+    every member in old @members { member is :computer(_, _) or @members.has(member) }
+  }
+  claim every pub method except [act, enforce_deadline] { @misses == old @misses }
+  // A newcomer's name is no member's, so they can't be shown the last contest's maps.
+  claim if @last_contest is some(last) {
+    every name in last.people { @members.has(:person(name)) }
+  }
 
 // Its people may still ask `why`. They're those who played to the end, and haven't left since.
 data FinishedContest { contest: Contest, people: List<Text> }
@@ -58,6 +67,8 @@ pub fn Studio.join(edit self, edit mail: Mail, name: Str) {
 }
 
 pub fn Studio.leave(edit self, edit mail: Mail, name: Str) {
+  claim every member in old @members { @members.has(member) == (member != :person(name)) }
+
   @members.retain(member => member != :person(name))
   if edit @last_contest is some(last) { last.people.retain(person => person != name) }
   if edit @contest is some(contest) {
@@ -69,6 +80,18 @@ pub fn Studio.leave(edit self, edit mail: Mail, name: Str) {
 }
 
 pub fn Studio.act(edit self, edit mail: Mail, name: Str, action: Action) {
+  claim @misses
+    == if succeeds and action is :start {
+      []
+    } else if succeeds and action is :forecast(_) | :revise(_) | :keep | :next {
+      (old @misses).filter(late => late != name)
+    } else {
+      old @misses
+    }
+
+  // During a contest or after it, nobody is given the answer for another's jacket.
+  claim before Contest.why(_, _, asker, _) { asker == name }
+
   edit contest = @contest else return @act_off_air(edit mail, name, action)
   match action {
     :invite(_) | :dismiss(_) => fail refusal("Computers come and go only between contests.")
@@ -89,6 +112,20 @@ pub fn Studio.is_overdue(self) -> Bool { @contest is some(contest) and contest.i
 
 // Returns the people who lost their seats by it.
 pub fn Studio.enforce_deadline(edit self, edit mail: Mail) -> List<Text> {
+  // Once the time is up, those who were being waited for have missed a step, and only they have.
+  spec owing = (old @contest).map(contest => contest.awaited()) else []
+  claim @misses == if Contest.is_overdue returned true { old @misses + owing } else { old @misses }
+
+  // A seat is lost at the third miss, and at no other time.
+  claim every name: Text {
+    result.has(name)
+      == (@misses != old @misses and owing.has(name) and @misses.count(late => late == name) >= 3)
+  }
+
+  claim every member in old @members {
+    @members.has(member) != (member is :person(name) and result.has(name))
+  }
+
   edit contest = @contest else return []
   if not contest.is_overdue() { return [] }
   late = contest.awaited()
@@ -110,9 +147,20 @@ fn Studio.misses_by(self, name: Str) -> Int { @misses.count(late => late == name
 
 // The goodbye is the last that they're told, so they don't hear each other leave.
 fn Studio.send_away(edit self, edit mail: Mail, names: [Text]) {
+  claim every member in old @members {
+    @members.has(member) != (member is :person(name) and names.has(name))
+  }
+
   mail.tell_each(names, manual.quiet_goodbye)
   var afterwards = Mail {}
-  for name in names { @leave(edit afterwards, name) }
+  for at, name in names {
+    invariant every member in old @members {
+      @members.has(member) != (member is :person(gone) and names[..at].has(gone))
+    }
+
+    @leave(edit afterwards, name)
+  }
+
   mail.letters.extend(afterwards.letters.filter(letter => not names.has(letter.to)))
 }
 
