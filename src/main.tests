@@ -1455,3 +1455,16 @@ test "a shutdown doesn't wait for a flood to end" {
     }
   })
 }
+
+test "a quiet player who isn't reading loses his seat just as soon, and can't unseat his namesake" {
+  with_quick_server(() => {
+    _ = send("mal", "join mal\ninvite\ninvite\nstart")
+    _ = send_at_once([("mal", "rules\n".repeat(200) + "quit")])
+    wait(9s)
+    expect send("twin", "join mal").contains("mal walks in. In the studio: mal.\n")
+
+    last = write_bytes("mal", "", 1s)
+    expect last.is_closed() and last.bytes().ends_with(quiet_goodbye)
+    expect send("twin", "look").starts_with("In the studio: mal.\n")
+  })
+}
