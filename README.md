@@ -83,7 +83,7 @@ The proofs cover a contest's own rules, and when a studio takes a person's seat 
 - **Asking `why` changes nothing in a contest, and nobody else is told.** The answer is the same at every step of a round, and even with the results up or the contest over it doesn't depend on the storms in your color. Who may still ask after a contest is only tested. Its search for a town's storms finds all of those on your map that can wet that town, and no others. Writing the answer is only tested: that it lists those storms, for the town that you asked about, in order and with the right chances and total.
 - **A round takes announcements one at a time, in order, and then one revision each.** Your announcement is accepted in your turn, and your revision once all have spoken. At any other time they're refused, and change nothing. An announcement or a locked forecast never changes, and the weather moves once, after every forecast is locked. That you hear the earlier forecasts is only tested.
 - **Nobody speaks for you.** You lose your turn or your revision only if you've left or been disconnected, or the time for that step has run out. Even then no forecast is made up for you: your turn passes in silence, or your announcement stands. No computer takes your turn, your revision or your place in a contest.
-- **A studio takes your seat only if you leave, or miss a third step.** You miss a step just when its time runs out while it's waiting for you, and only your own accepted move or a new contest clears your count. The third miss always costs the seat. The warning, closing the connection, and that no flood can get a steady reader disconnected or make them miss three steps are only tested.
+- **A studio takes your seat only if you leave, or miss a third step.** You miss a step just when it's found to be overdue while it's waiting for you, and only your own accepted move or a new contest clears your count. The third miss always costs the seat. The warning, closing the connection, and that no flood can get a steady reader disconnected or make them miss three steps are only tested.
 - **A computer never cheats.** Its announcement and its final forecast are just what the table of styles gives, from its own map and the round's announcements. The storms in its color, anyone's revision and the weather play no part.
 - **Nobody waits for a computer.** It makes each move as soon as that move is due. While any person is there, one of them has the turn, a revision to make or results to finish reading.
 - **The seed fixes each round's map, but not its weather.** The storms move by fresh dice, which neither a forecast nor the seed can sway. The code that writes messages can't read the seed's number. That the rounds' maps differ, and that the storms move by the odds that players are told, are only tested.
@@ -92,7 +92,7 @@ The proofs cover a contest's own rules, and when a studio takes a person's seat 
 ## What's only tested or checked
 - A chance is checked to be a whole number from 0 to 100 as it's read, and a person's name to be letters and digits. A contest checks on every move that its player is one of the presenters.
 - The compiler checks that storms are read only for the opening map, `look`, `why`, a computer's moves, the weather and the results. src/main.stet lists those functions, and a new way to read storms has to be allowed in package.stet. That doesn't stop code from passing one player's map on to another, or making the storms public or printable, which only tests would notice. Nothing checks whether the time that a reply takes gives a secret away.
-- src/model.tests is a plain version of a studio. Over long runs of random moves, each player has to be sent exactly what it says, and the same commands have to be refused. It works out own odds, the answers to `why`, learning and the computers' seats and forecasts for itself. It shares the real code's maps, true odds, table layout, test of overconfidence and naming of the winners, and doesn't have the words of a refusal.
+- src/model.tests is a plain version of a studio. Over long runs of random moves, each player has to be sent exactly what it says, and the same commands have to be refused. It works out own odds, the answers to `why`, learning, missed steps and the computers' seats and forecasts for itself. It shares the real code's maps, true odds, table layout, test of overconfidence and naming of the winners, and doesn't have the words of a refusal.
 - Other tests cover each square of a map, that the results show every storm that lasted but for the jacket's, that no jacket misses more storms in the long run, that it rains as often as the true odds say, the verdicts on overconfidence and learning, and that a contest ends whatever its players do.
-- src/main.tests runs the server on a simulated network, with players who act at once, go quiet, stop reading or drop out. Two who type at once have to be sent what they would be if one had gone first. It covers the flags, and checks that with another seed, nothing that a presenter is sent before the weather moves is different but their own map and its working.
-- test/contests.py plays 120 contests at once against the built server, and works out the odds, the answers to `why`, the points and who learned the most for itself, from the printed maps. It then plays 120 more, each alone against five computers, and checks their final forecasts and points. test/full_server.py fills the server until it turns a player away, and test/full_memory.py checks that a full house of players who flood it and never read can't use up its memory.
+- src/main.tests runs the server on a simulated network, with players who act at once, go quiet, flood a slow reader, stop reading or drop out. Two who type at once have to be sent what they would be if one had gone first. It covers the flags, and checks that with another seed, nothing that a presenter is sent before the weather moves is different but their own map and its working.
+- test/contests.py plays 120 contests at once against the built server, and works out the odds, the answers to `why`, the points and who learned the most for itself, from the printed maps. It then plays 120 more, each alone against five computers, and checks their final forecasts and points. test/floods.py floods a player who reads at 10 KB a second. test/full_server.py fills the server until it turns a player away, and test/full_memory.py checks that a full house of players who flood it and never read can't use up its memory.
