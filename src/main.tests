@@ -1162,7 +1162,11 @@ test "any options before a line change nothing but its length" (
   with_ann_after([], () => {
     for line in ["", "look", " help", "dance", "look".pad_end(250), "look".pad_end(251)] {
       plain = send("ann", " ".repeat(opening.size) + line)
-      expect send_bytes("ann", concat([opening, line, "\n"])) == plain
+
+      // A CR just before the LF would be part of the line's ending, and not of an option.
+      typed = concat([opening, line])
+      ending = if typed.ends_with("\r") { "\r\n" } else { "\n" }
+      expect send_bytes("ann", concat([typed, ending])) == plain
     }
   })
 }
