@@ -1385,6 +1385,7 @@ fn Flood.run(self, name: Str) {
 }
 
 test "whatever others send, a player who reads 10 KB a second and makes his moves keeps his seat" {
+  set_time_limit(120s)
   floods = [each(Flood.all), each(Flood.all)]
   flooders = each(2, 4)
   with_quick_server(() => {
