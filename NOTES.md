@@ -1,8 +1,5 @@
 # Notes
 
-## Open questions
-- Should misses carry over into a contest that someone else starts? A new contest clears the count, as the owner asked, so rule 14 holds for each contest. Someone who goes quiet for the last two steps of one contest can cost three more time limits in the next.
-
 ## Rules that must always hold
 1. I never earn more on average by giving a final chance other than the one I believe, so the verdicts earn no points.
 2. My map never shows anything in my jacket's color, and shows everything else.
