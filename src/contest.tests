@@ -1,4 +1,4 @@
-const cast: List<Text> = ["ann", "bob", "cat"]
+const cast: List<Text> = ["ann", "bob", "cy"]
 const people = cast.map(name => Member.person(name))
 
 // All that this presenter has been sent.
@@ -6,7 +6,7 @@ fn Mail.text_for(self, name: Str) -> Text {
   @letters.filter(letter => letter.to == name).map(letter => letter.text).join("")
 }
 
-// What bob and cat see, up to the moment when the last of them locks in.
+// What bob and cy see, up to the moment when the last of them locks in.
 fn seen_beside(revision: Forecast?) -> Text {
   var mail = Mail {}
   var contest = Contest.start(edit mail, people, Seed(7), 1m)
@@ -15,7 +15,7 @@ fn seen_beside(revision: Forecast?) -> Text {
   contest.look(edit mail, "bob")
   contest.lock(edit mail, "bob", none)
   for name in cast { contest.look(edit mail, name) }
-  mail.text_for("bob") + mail.text_for("cat")
+  mail.text_for("bob") + mail.text_for("cy")
 }
 
 test "the others can't tell what a revision says, or that there was one" (revision: Forecast) {

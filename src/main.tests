@@ -214,13 +214,13 @@ test "a shutdown says goodbye, and doesn't wait for the players" {
   })
 }
 
-const cast: List<Text> = ["ann", "bob", "cat"]
+const cast: List<Text> = ["ann", "bob", "cy"]
 
 // Returns what each of the cast is sent as the first round opens.
 fn start_contest() -> List<Text> {
   for name in cast { _ = join(name) }
   for name in cast { _ = receive(name) }
-  [send("ann", "start"), receive("bob"), receive("cat")]
+  [send("ann", "start"), receive("bob"), receive("cy")]
 }
 
 test "a contest needs three presenters, and nobody joins it halfway" {
@@ -230,9 +230,9 @@ test "a contest needs three presenters, and nobody joins it halfway" {
     _ = join("bob")
     expect send("bob", "start") == "Sorry: Waiting for 1 more presenter. {invite_hint}\n"
     expect send("bob", "forecast 1 2 3 4").starts_with("Sorry: There's no contest on.")
-    _ = join("cat")
-    expect send("cat", "start").contains("=== ROUND 1 OF 3 ===")
-    expect send("cat", "start") == "Sorry: The contest has already started.\n"
+    _ = join("cy")
+    expect send("cy", "start").contains("=== ROUND 1 OF 3 ===")
+    expect send("cy", "start") == "Sorry: The contest has already started.\n"
     expect join("dan").contains("Sorry: That studio is on air.")
   })
 }
@@ -248,7 +248,7 @@ test "each presenter gets the same map, less their own color" {
 }
 
 // All that each of the cast is sent before the weather moves, less the map that they may see and
-// its working. They try every command at every step, cat runs out of time, and a fourth presenter
+// its working. They try every command at every step, cy runs out of time, and a fourth presenter
 // leaves.
 fn heard_beside_the_map(seed: u64) -> List<Text> {
   var heard = Map<Text, Text>()
@@ -259,7 +259,7 @@ fn heard_beside_the_map(seed: u64) -> List<Text> {
       ("ann", "forecast 10 20 30 40"),
       ("bob", "forecast 50 60 70 80"),
       ("dan", "quit"),
-      ("cat", "wait"),
+      ("cy", "wait"),
       ("bob", "revise 1 2 3 4"),
       ("ann", "keep"),
     ]
@@ -288,7 +288,7 @@ test "apart from their own map, what a presenter is sent doesn't depend on the s
   heard = heard_beside_the_map(7)
   expect heard.all(text => text.count("(the map)") == 8 and not text.contains("STORMS MOVE"))
   expect heard.all(text => text.count("(the working)") == 6)
-  expect heard[2].contains("Dead air: cat") and heard[2].contains("ann has locked in.")
+  expect heard[2].contains("Dead air: cy") and heard[2].contains("ann has locked in.")
   expect heard_beside_the_map(each(u64(8), 123_456_789, u64.max_value())) == heard
 }
 
@@ -301,7 +301,7 @@ test "presenters announce in turn, and hear the earlier forecasts first" {
     expect send("ann", "forecast 10 20 30 40") == "{said}bob is on air.\n"
     expect receive("bob").starts_with("{said}YOUR TURN.")
     expect send("ann", "forecast 1 2 3 4") == "Sorry: Not now. bob is on air.\n"
-    expect send("cat", "look").contains("ann (red)                  10%      20%      30%      40%")
+    expect send("cy", "look").contains("ann (red)                  10%      20%      30%      40%")
   })
 }
 
@@ -382,7 +382,7 @@ test "the turn passes over presenters who have left" {
     close("bob")
     wait(1s)
     close("ann")
-    expect receive("cat").starts_with("""
+    expect receive("cy").starts_with("""
       bob has left.
       ann has left.
       Dead air: ann gives no forecast.
@@ -410,10 +410,10 @@ test "everyone gets one revision, after the last announcement" {
       == "Sorry: Not now. You've locked in, and others are still thinking.\n"
     expect receive("ann") == "bob has locked in.\n"
     _ = send("ann", "keep")
-    results = send("cat", "keep")
+    results = send("cy", "keep")
     expect results.contains("bob (green)               50>1     50>2     50>3     50>4")
     expect results.contains("50>50    50>50    50>50    50>50  120,000  120,000")
-    expect send("cat", "revise 1 2 3 4").starts_with("Sorry: Not now.")
+    expect send("cy", "revise 1 2 3 4").starts_with("Sorry: Not now.")
   })
 }
 
@@ -458,9 +458,9 @@ test "a presenter who leaves isn't waited for, and their announcement stands" {
     _ = start_contest()
     _ = announce_all(cast, "10 20 30 40")
     _ = send("ann", "keep")
-    _ = send("cat", "keep")
+    _ = send("cy", "keep")
     close("bob")
-    expect receive("cat").contains("bob (green)              10>10    20>20    30>30    40>40")
+    expect receive("cy").contains("bob (green)              10>10    20>20    30>30    40>40")
   })
 }
 
@@ -468,6 +468,23 @@ test "a presenter who leaves isn't waited for, and their announcement stands" {
 fn play_round(order: [Text]) -> Text {
   expect announce_all(order).all(text => not text.contains("Sorry"))
   order.map(name => send(name, "keep")).last() else ""
+}
+
+// Plays on from the start of a contest until this round opens, and reads all of the cast's news.
+fn play_until_round(number: Int) {
+  for opener in 0..number - 1 {
+    _ = play_round(cast[opener..] + cast[..opener])
+    for name in cast { _ = send(name, "next") }
+  }
+
+  for name in cast { _ = receive(name) }
+}
+
+// Plays on from the start of a contest until it's over, and reads all of the cast's news.
+fn play_all_rounds() {
+  play_until_round(3)
+  expect play_round(["cy", "ann", "bob"]).contains("FINAL STANDINGS")
+  for name in ["cy", "ann"] { expect receive(name).contains("FINAL STANDINGS") }
 }
 
 test "everyone opens one round, and then the studio is free for another contest" {
@@ -478,13 +495,13 @@ test "everyone opens one round, and then the studio is free for another contest"
     expect send("ann", "next").ends_with("ann is ready.\n")
     expect send("ann", "next") == "Sorry: Not now. You're ready, and others are still reading.\n"
     _ = send("bob", "next")
-    expect send("cat", "next").contains("Order: bob (green), cat (blue), ann (red).")
+    expect send("cy", "next").contains("Order: bob (green), cy (blue), ann (red).")
 
-    _ = play_round(["bob", "cat", "ann"])
+    _ = play_round(["bob", "cy", "ann"])
     for name in cast { _ = send(name, "next") }
-    ending = play_round(["cat", "ann", "bob"])
+    ending = play_round(["cy", "ann", "bob"])
     expect ending.contains("1. ann                 360,000")
-    expect ending.ends_with("In the studio: ann, bob, cat.\nAnyone can type 'start' to begin.\n")
+    expect ending.ends_with("In the studio: ann, bob, cy.\nAnyone can type 'start' to begin.\n")
 
     expect join("dan").contains("dan walks in.")
     expect send("dan", "start").contains("=== ROUND 1 OF 4 ===")
@@ -496,9 +513,9 @@ test "the next round doesn't wait for a presenter who leaves" {
     _ = start_contest()
     _ = play_round(cast)
     _ = send("ann", "next")
-    _ = send("cat", "next")
+    _ = send("cy", "next")
     close("bob")
-    expect receive("cat").contains("Dead air: bob gives no forecast.\nYOUR TURN.")
+    expect receive("cy").contains("Dead air: bob gives no forecast.\nYOUR TURN.")
   })
 }
 
@@ -509,8 +526,8 @@ test "the results show who was overconfident, and who learned the most" {
     _ = announce_all(cast)
     _ = send("ann", "revise 70 50 50 50")
     _ = send("bob", "revise 80 10 50 80")
-    expect send("cat", "revise 10 50 100 50").contains("""
-      Overconfident: cat said 10% for Ashby, where the true odds were 81%.
+    expect send("cy", "revise 10 50 100 50").contains("""
+      Overconfident: cy said 10% for Ashby, where the true odds were 81%.
       Learned the most: ann, who beat their own map by 46 percentage points.
       """)
   })
@@ -522,15 +539,6 @@ test "the results show who was overconfident, and who learned the most" {
 //   1       81 0 53 84    47 0 27 79    64 0 36 76    81 0 53 53
 //   2       40 49 67 45   22 27 67 45   22 31 18 45   40 49 60 0
 //   3       60 40 67 61   0 0 67 61     60 40 34 50   60 40 50 22
-const trio: List<Text> = ["ann", "bob", "cy"]
-
-fn with_trio_on_air(scenario: fn()) {
-  with_server(() => {
-    for name in trio { _ = join(name) }
-    _ = send("ann", "start")
-    scenario()
-  })
-}
 
 // Plays a round, in which each move is a presenter's name, their announcement if they make one, and
 // the line that locks them in. They all have to be told the same about who learned the most, which
@@ -553,7 +561,8 @@ fn learning_verdicts(moves: [(Str, Str?, Str)]) -> Text {
 }
 
 test "what a presenter learned before their turn counts" {
-  with_trio_on_air(() => {
+  with_server(() => {
+    _ = start_contest()
     expect learning_verdicts([
       ("ann", "47 0 27 79", "keep"),
       ("bob", "64 0 36 76", "keep"),
@@ -569,14 +578,16 @@ const nonsense_from_cy: [(Str, Str?, Str); 3] = [
 ]
 
 test "announcing nonsense and then correcting it isn't learning" {
-  with_trio_on_air(() => {
+  with_server(() => {
+    _ = start_contest()
     expect learning_verdicts(nonsense_from_cy)
       == "Learned the most: ann, who beat their own map by 26 percentage points."
   })
 }
 
 test "nobody learns from colleagues who never spoke" {
-  with_trio_on_air(() => {
+  with_server(() => {
+    _ = start_contest()
     for name in ["bob", "cy"] { _ = send(name, "quit") }
     expect learning_verdicts([("ann", "0 100 0 0", "revise 81 0 53 84")])
       == "Learned the most: nobody."
@@ -584,7 +595,8 @@ test "nobody learns from colleagues who never spoke" {
 }
 
 test "a presenter who missed their turn can learn, and a town that they got wrong counts 0" {
-  with_trio_on_air(() => {
+  with_server(() => {
+    _ = start_contest()
     wait(181s)
     expect learning_verdicts([
       ("ann", none, "revise 81 60 53 100"),
@@ -595,7 +607,8 @@ test "a presenter who missed their turn can learn, and a town that they got wron
 }
 
 test "a chance that's past the true odds counts by how near it is, and a tie is shared" {
-  with_trio_on_air(() => {
+  with_server(() => {
+    _ = start_contest()
     expect learning_verdicts([
       ("ann", "47 0 27 79", "revise 64 0 36 79"),
       ("bob", "64 0 36 76", "keep"),
@@ -605,7 +618,8 @@ test "a chance that's past the true odds counts by how near it is, and a tie is 
 }
 
 test "one percentage point is enough to have learned the most" {
-  with_trio_on_air(() => {
+  with_server(() => {
+    _ = start_contest()
     expect learning_verdicts([
       ("ann", "47 0 27 79", "keep"),
       ("bob", "64 0 36 76", "revise 65 0 36 76"),
@@ -615,9 +629,10 @@ test "one percentage point is enough to have learned the most" {
 }
 
 test "a contest's learning is the sum of its rounds, each by that round's own maps" {
-  with_trio_on_air(() => {
+  with_server(() => {
+    _ = start_contest()
     _ = learning_verdicts(nonsense_from_cy)
-    for name in trio { _ = send(name, "next") }
+    for name in cast { _ = send(name, "next") }
     expect learning_verdicts([
       ("bob", "22 31 18 45", "revise 40 49 67 45"),
       ("cy", "40 49 60 0", "keep"),
@@ -625,7 +640,7 @@ test "a contest's learning is the sum of its rounds, each by that round's own ma
     ]) == "Learned the most: bob, who beat their own map by 85 percentage points."
 
     // The last round's verdict is followed by the contest's.
-    for name in trio { _ = send(name, "next") }
+    for name in cast { _ = send(name, "next") }
     expect learning_verdicts([
       ("cy", "60 40 50 22", "keep"),
       ("ann", "0 0 67 61", "revise 60 40 67 61"),
@@ -641,10 +656,10 @@ test "a presenter who announced nothing is paid for their final chances alone" {
   with_server(() => {
     _ = start_contest()
     wait(181s)
-    _ = announce_all(["bob", "cat"])
+    _ = announce_all(["bob", "cy"])
     _ = send("ann", "revise 50 50 50 50")
     _ = send("bob", "keep")
-    expect send("cat", "keep").contains("""
+    expect send("cy", "keep").contains("""
       ann (red)                 ->50     ->50     ->50     ->50   90,000   90,000
       bob (green)              50>50    50>50    50>50    50>50  120,000  120,000
       """)
@@ -659,17 +674,17 @@ test "each step ends at its own deadline, and no sooner" {
     wait(178s)
     expect receive("ann") == ""
     wait(3s)
-    expect receive("ann") == "Time's up.\nDead air: bob gives no forecast.\ncat is on air.\n"
-    expect send("bob", "forecast 1 2 3 4").ends_with("Sorry: Not now. cat is on air.\n")
+    expect receive("ann") == "Time's up.\nDead air: bob gives no forecast.\ncy is on air.\n"
+    expect send("bob", "forecast 1 2 3 4").ends_with("Sorry: Not now. cy is on air.\n")
 
-    _ = send("cat", "forecast 50 50 50 50")
+    _ = send("cy", "forecast 50 50 50 50")
     expect send("bob", "keep").contains("Sorry: You announced nothing to keep.")
-    _ = send("cat", "revise 1 2 3 4")
+    _ = send("cy", "revise 1 2 3 4")
     wait(181s)
     results = receive("ann")
     expect results.contains("ann (red)                10>10    20>20    30>30    40>40")
     expect results.contains("bob (green)                  -        -        -        -        0")
-    expect results.contains("cat (blue)                50>1     50>2     50>3     50>4")
+    expect results.contains("cy (blue)                 50>1     50>2     50>3     50>4")
 
     wait(181s)
     expect receive("ann").starts_with("Time's up.\n\n=== ROUND 2 OF 3 ===")
@@ -682,9 +697,7 @@ test "--time-limit sets the time for a turn, for the revisions and for the resul
   with_flags(["--time-limit", "{seconds}s"], () => {
     for name in cast { _ = join(name) }
     expect send("ann", "start").ends_with("[{seconds}s]\n")
-    for next_step in [
-      "bob is on air", "cat is on air", "IN PRIVATE", "THE STORMS MOVE", "ROUND 2",
-    ] {
+    for next_step in ["bob is on air", "cy is on air", "IN PRIVATE", "THE STORMS MOVE", "ROUND 2"] {
       began = checkpoint().at
       heard = write_bytes_until("ann", "", limit * 2, reply => reply.bytes().contains(next_step))
       expect heard.bytes().starts_with("Time's up.\n") and heard.bytes().contains(next_step)
@@ -705,14 +718,7 @@ test "a time limit of under a second is refused" {
 test "without --seed, each contest has new maps, even in the same studio" {
   with_flags(["--time-limit", "5s"], () => {
     first = start_contest()[0]
-    for opener in 0..3 {
-      _ = play_round(cast[opener..] + cast[..opener])
-      if opener < 2 {
-        for name in cast { _ = send(name, "next") }
-      }
-    }
-
-    expect receive("ann").contains("FINAL STANDINGS")
+    play_all_rounds()
     second = send("ann", "start")
     expect first.contains("ROUND 1 OF 3") and second.contains("ROUND 1 OF 3")
     expect first != second
@@ -959,21 +965,9 @@ test "a burst of invitations and dismissals doesn't overflow the outbox of someo
   })
 }
 
-// The three have read all of their news when the scenario begins.
-fn with_trio_in_round(number: Int, scenario: fn()) {
-  with_trio_on_air(() => {
-    for opener in 0..number - 1 {
-      _ = play_round(trio[opener..] + trio[..opener])
-      for name in trio { _ = send(name, "next") }
-    }
-
-    for name in trio { _ = receive(name) }
-    scenario()
-  })
-}
-
 test "a presenter can ask why out of turn, and nobody else is told" {
-  with_trio_in_round(1, () => {
+  with_server(() => {
+    _ = start_contest()
     expect send("cy", "why ashby") == """
       Storms that can wet Ashby:
       R7, 3 north and 1 west: 47%
@@ -989,7 +983,8 @@ test "a presenter can ask why out of turn, and nobody else is told" {
 }
 
 test "why takes a town's letter, and says when no storm can wet a town" {
-  with_trio_in_round(1, () => {
+  with_server(() => {
+    _ = start_contest()
     expect send("cy", "WHY D") == """
       Storms that can wet Dover:
       R8, 2 north and 1 east: 36%
@@ -998,7 +993,7 @@ test "why takes a town's letter, and says when no storm can wet a town" {
 
       """
 
-    for name in trio {
+    for name in cast {
       expect send(name, "why corfe") == "The map shows no storm that can wet Corfe.\n"
     }
   })
@@ -1006,16 +1001,19 @@ test "why takes a town's letter, and says when no storm can wet a town" {
 
 // Red has R7 and R5 near Ashby, and ann's own odds there are 47% where the true odds are 81%.
 test "why neither lists nor counts a storm in the asker's color, even with the results up" {
-  with_trio_in_round(1, () => {
+  with_server(() => {
+    _ = start_contest()
     answer = "Storms that can wet Ashby:\nG7, 2 north: 47%\nTogether they give 47%.\n"
     expect send("ann", "why ashby") == answer
-    _ = play_round(trio)
+    _ = play_round(cast)
     expect receive("ann").contains("THE STORMS MOVE") and send("ann", "why ashby") == answer
   })
 }
 
 test "why gives the same answer after locking in, and while the results are up" {
-  with_trio_in_round(2, () => {
+  with_server(() => {
+    _ = start_contest()
+    play_until_round(2)
     answers = """
       Storms that can wet Ashby:
       G5, 4 north and 1 west: 22%
@@ -1037,7 +1035,9 @@ test "why gives the same answer after locking in, and while the results are up" 
 }
 
 test "why has the same last line for one storm as for several" {
-  with_trio_in_round(3, () => {
+  with_server(() => {
+    _ = start_contest()
+    play_until_round(3)
     expect send("bob", "why corfe") == """
       Storms that can wet Corfe:
       R9, 2 south and 1 west: 40%
@@ -1074,9 +1074,7 @@ test "why lists equal chances in the map's reading order, in a contest with comp
 fn length_of_turn(line: Str) -> Int {
   var length = 0
   with_flags(["--seed", "7", "--time-limit", "5s"], () => {
-    for name in trio { _ = join(name) }
-    _ = send("ann", "start")
-    _ = receive("bob")
+    _ = start_contest()
     began = checkpoint().at
     _ = tasks.all(
       () => {
@@ -1096,7 +1094,11 @@ fn length_of_turn(line: Str) -> Int {
 
 test "asking why doesn't change when a turn's time runs out" {
   quiet = length_of_turn("")
-  expect 4000 < quiet <= 6000 and length_of_turn("why corfe") == quiet
+  expect 4000 < quiet <= 6000
+
+  // The simulated network's delay varies by a few milliseconds. The server ends turns only once a
+  // second, so a real difference would be a thousand.
+  expect (length_of_turn("why corfe") - quiet).abs() < 10
 }
 
 test "why is refused without a seat, a contest or just one town" {
@@ -1187,28 +1189,24 @@ test "no other telnet sequence is understood" {
   })
 }
 
-fn with_trio_after_contest(scenario: fn()) {
-  with_trio_in_round(3, () => {
-    expect play_round(["cy", "ann", "bob"]).contains("FINAL STANDINGS")
-    for name in trio { _ = receive(name) }
-    scenario()
-  })
-}
-
 const bobs_last_corfe =
   "Storms that can wet Corfe:\nR9, 2 south and 1 west: 40%\nTogether they give 40%.\n"
 
 test "why still answers for the last round once the contest is over" {
-  with_trio_after_contest(() => {
+  with_server(() => {
+    _ = start_contest()
+    play_all_rounds()
     expect send("bob", "why corfe") == bobs_last_corfe
     expect send("ann", "why corfe") == "The map shows no storm that can wet Corfe.\n"
-    for name in trio { expect receive(name) == "" }
+    for name in cast { expect receive(name) == "" }
     expect send("bob", "look") == "In the studio: ann, bob, cy.\n{can_start}"
   })
 }
 
 test "the last round's why is only for those who played it, and only until the next contest" {
-  with_trio_after_contest(() => {
+  with_server(() => {
+    _ = start_contest()
+    play_all_rounds()
     _ = send("ann", "quit")
     expect send("bob", "start").contains("Sorry: Waiting for 1 more")
     _ = send("twin", "join ann")

@@ -64,7 +64,7 @@ fn Studio.wait_a_minute(edit self, edit mail: Mail) {
 
 fn started_studio(edit mail: Mail, seed: Seed?) -> Studio {
   var studio = Studio(Settings { seed, time_limit: 1m })
-  for name in ["ann", "bob", "cat"] { studio.join(edit mail, name) }
+  for name in ["ann", "bob", "cy"] { studio.join(edit mail, name) }
   studio.act(edit mail, "ann", :start)
   studio
 }
