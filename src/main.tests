@@ -9,11 +9,12 @@ import ./working
 
 with scenarios
 
-fn with_server(scenario: fn()) { with_flags(["--seed", "7"], scenario) }
-
-fn with_flags(flags: [Str], scenario: fn()) {
-  address: List<Str> = ["--listen", "127.0.0.1:8090"]
-  scenarios.run(main, settings: address + flags, scenario)
+// Runs the real main on a simulated network and clock. A flag that's none is left out.
+fn with_server(seed: u64? = 7, time_limit: Str? = none, scenario: fn()) {
+  var flags = "--listen 127.0.0.1:8090"
+  if seed is some(number) { flags.add(" --seed {number}") }
+  if time_limit is some(limit) { flags.add(" --time-limit {limit}") }
+  scenarios.run(main, settings: flags.words().list(), scenario)
 }
 
 // Sends a line on the named connection, which stays open, and returns what arrives.
@@ -252,7 +253,7 @@ test "each presenter gets the same map, less their own color" {
 // leaves.
 fn heard_beside_the_map(seed: u64) -> List<Text> {
   var heard = Map<Text, Text>()
-  with_flags(["--seed", "{seed}"], () => {
+  with_server(seed: seed, () => {
     for name in cast + ["dan"] { heard[name] = join(name) }
     steps = [
       ("ann", "start"),
@@ -694,7 +695,7 @@ test "each step ends at its own deadline, and no sooner" {
 test "--time-limit sets the time for a turn, for the revisions and for the results" {
   seconds = each(2, 90, 300)
   limit = Duration.from_seconds(seconds)
-  with_flags(["--time-limit", "{seconds}s"], () => {
+  with_server(seed: none, time_limit: "{seconds}s", () => {
     for name in cast { _ = join(name) }
     expect send("ann", "start").ends_with("[{seconds}s]\n")
     for next_step in ["bob is on air", "cy is on air", "IN PRIVATE", "THE STORMS MOVE", "ROUND 2"] {
@@ -716,7 +717,7 @@ test "a time limit of under a second is refused" {
 }
 
 test "without --seed, each contest has new maps, even in the same studio" {
-  with_flags(["--time-limit", "5s"], () => {
+  with_server(seed: none, time_limit: "5s", () => {
     first = start_contest()[0]
     play_all_rounds()
     second = send("ann", "start")
@@ -738,13 +739,10 @@ test "studios whose time is up at once all go on at once" {
   })
 }
 
-// ann joins, and types each of these lines.
-fn with_ann_after(lines: [Str], scenario: fn()) {
-  with_server(() => {
-    _ = join("ann")
-    for line in lines { expect not send("ann", line).contains("Sorry") }
-    scenario()
-  })
+// Takes a seat and types each of these lines, none of which may be refused.
+fn join_and_type(name: Str, lines: [Str]) {
+  _ = join(name)
+  for line in lines { expect not send(name, line).contains("Sorry") }
 }
 
 // Whether the line gets a refusal, and nothing else.
@@ -756,7 +754,8 @@ fn is_refused(connection: Str, line: Str) -> Bool {
 const can_start = "Anyone can type 'start' to begin.\n"
 
 test "a computer takes the lowest free number, and the last to arrive makes room for a person" {
-  with_ann_after(["invite"; 5], () => {
+  with_server(() => {
+    join_and_type("ann", ["invite"; 5])
     expect is_refused("ann", "invite")
     stayers = "In the studio: ann, careful-1, careful-3, careful-4, careful-5"
     expect send("ann", "dismiss careful-2") == "careful-2 has left. {stayers}.\n{can_start}"
@@ -797,7 +796,8 @@ test "computers come and go only between contests, at the word of anyone with a 
 }
 
 test "a contest goes on until the last person leaves, and then the studio is gone" {
-  with_ann_after(["invite"], () => {
+  with_server(() => {
+    join_and_type("ann", ["invite"])
     _ = join("bob")
     _ = send("bob", "start")
     _ = send("ann", "quit")
@@ -816,7 +816,8 @@ test "a contest goes on until the last person leaves, and then the studio is gon
 }
 
 test "no computer makes room during a contest" {
-  with_ann_after(["invite"; 5], () => {
+  with_server(() => {
+    join_and_type("ann", ["invite"; 5])
     _ = send("ann", "start")
     expect join("bob").contains("Sorry: That studio is on air.") and receive("ann") == ""
   })
@@ -841,12 +842,9 @@ fn changes(results: Str, name: Str) -> Text {
   row.words().list()[2..6].join(" ")
 }
 
-fn with_ann_and_two_computers_on_air(scenario: fn()) {
-  with_ann_after(["invite", "invite stubborn", "start"], scenario)
-}
-
 test "one person can play a round with two computers, who move with no wait" {
-  with_ann_after([], () => {
+  with_server(() => {
+    _ = join("ann")
     expect send("ann", "invite") == """
       careful-1 walks in. In the studio: ann, careful-1.
       Waiting for 1 more presenter. Type 'invite' to add a computer presenter.
@@ -884,7 +882,8 @@ fn learned_most(name: Str, amount: Int) -> Text {
 }
 
 test "computers play a whole contest, are ranked and judged, and stay for the next" {
-  with_ann_and_two_computers_on_air(() => {
+  with_server(() => {
+    join_and_type("ann", ["invite", "invite stubborn", "start"])
     first = send("ann", "forecast 47 0 27 79\nkeep")
     expect changes(first, "careful-1") == "64>72 0>0 36>44 76>77"
     expect first.contains(learned_most("careful-1", 17))
@@ -912,7 +911,8 @@ test "computers play a whole contest, are ranked and judged, and stay for the ne
 }
 
 test "careful goes by what was announced, and not by a revision, and sunny goes by neither" {
-  with_ann_after(["invite sunny", "INVITE Careful", "start"], () => {
+  with_server(() => {
+    join_and_type("ann", ["invite sunny", "INVITE Careful", "start"])
     heard = send("ann", "forecast 100 100 0 0")
     expect heard.contains("sunny-1 (green) says: Ashby 32%, Corfe 0%, Dover 18%, Elgin 38%.")
     expect heard.contains("careful-2 (blue) says: Ashby 81%, Corfe 0%, Dover 53%, Elgin 53%.")
@@ -930,7 +930,8 @@ test "careful goes by what was announced, and not by a revision, and sunny goes 
 }
 
 test "a person who runs out of time among computers still gets the whole time to revise" {
-  with_ann_and_two_computers_on_air(() => {
+  with_server(() => {
+    join_and_type("ann", ["invite", "invite stubborn", "start"])
     wait(181s)
     expect receive("ann").ends_with("[180s]\ncareful-1 has locked in.\nstubborn-2 has locked in.\n")
     wait(177s)
@@ -944,7 +945,8 @@ test "a person who runs out of time among computers still gets the whole time to
 }
 
 test "a computer opens the first round if whoever invited it has left" {
-  with_ann_after(["invite stubborn", "invite sunny"], () => {
+  with_server(() => {
+    join_and_type("ann", ["invite stubborn", "invite sunny"])
     _ = join("bob")
     _ = send("ann", "quit")
     opening = send("bob", "start")
@@ -954,7 +956,8 @@ test "a computer opens the first round if whoever invited it has left" {
 }
 
 test "a burst of invitations and dismissals doesn't overflow the outbox of someone who's reading" {
-  with_ann_after([], () => {
+  with_server(() => {
+    _ = join("ann")
     _ = join("bob")
     burst = "invite\ndismiss careful-1\n".repeat(400)
     heard = tasks.map([("ann", ""), ("bob", burst[..])], ((name, lines)) => {
@@ -1057,7 +1060,8 @@ test "why has the same last line for one storm as for several" {
 }
 
 test "why lists equal chances in the map's reading order, in a contest with computers" {
-  with_ann_after(["invite"; 5], () => {
+  with_server(() => {
+    join_and_type("ann", ["invite"; 5])
     _ = send("ann", "start")
     for _ in 1..6 { _ = send("ann", "forecast 1 2 3 4\nkeep\nnext") }
     expect send("ann", "why c") == """
@@ -1073,7 +1077,7 @@ test "why lists equal chances in the map's reading order, in a contest with comp
 // How many milliseconds ann's first turn lasts, if she types this once a second.
 fn length_of_turn(line: Str) -> Int {
   var length = 0
-  with_flags(["--seed", "7", "--time-limit", "5s"], () => {
+  with_server(time_limit: "5s", () => {
     _ = start_contest()
     began = checkpoint().at
     _ = tasks.all(
@@ -1161,7 +1165,8 @@ test "any options before a line change nothing but its length" (
   options: List<(OptionVerb, OptionCode)>,
 ) {
   opening = options.flat_map(((verb, code)) => [u8(0xFF), verb, code])
-  with_ann_after([], () => {
+  with_server(() => {
+    _ = join("ann")
     for line in ["", "look", " help", "dance", "look".pad_end(250), "look".pad_end(251)] {
       plain = send("ann", " ".repeat(opening.size) + line)
 
@@ -1174,7 +1179,8 @@ test "any options before a line change nothing but its length" (
 }
 
 test "no other telnet sequence is understood" {
-  with_ann_after([], () => {
+  with_server(() => {
+    _ = join("ann")
     for byte in 0..=255 {
       if byte == '\n' or 0xFB <= byte <= 0xFE { continue }
       expect send_bytes("ann", concat([[0xFF, u8(byte), 0x1F], "look\n"])) == not_a_command
@@ -1226,8 +1232,6 @@ test "the last round's why is only for those who played it, and only until the n
 const warning = "Miss one more step and you'll lose your seat.\n"
 const quiet_goodbye = "You were quiet for too long. Goodbye.\n"
 
-fn with_quick_server(scenario: fn()) { with_flags(["--seed", "7", "--time-limit", "2s"], scenario) }
-
 // Sends these bytes, and returns all that arrives until this text does.
 fn send_until(connection: Str, typed: Str, awaited: Str) -> Text {
   reply = write_bytes_until(connection, typed, 1m, so_far => so_far.bytes().contains(awaited))
@@ -1263,7 +1267,7 @@ fn play_to_the_end(name: Str) -> Text {
 }
 
 test "a stranger who makes no move is waited for three times, and then loses his seat" {
-  with_quick_server(() => {
+  with_server(time_limit: "2s", () => {
     _ = send("ann", "join ann{"\ninvite".repeat(5)}")
     _ = send("mal", "join mal\nstart")
     (anns, mals) = tasks.all(
@@ -1296,7 +1300,7 @@ test "a stranger who makes no move is waited for three times, and then loses his
 }
 
 test "someone who goes quiet among computers frees the studio after three steps" {
-  with_quick_server(() => {
+  with_server(time_limit: "2s", () => {
     last = write_bytes_until("mal", "join mal\n{"invite\n".repeat(5)}start\n", 1m, _ => false)
     heard = last.bytes().utf8_lossy()
     expect heard.count("Time's up.") == 3 and heard.ends_with(quiet_goodbye) and last.is_closed()
@@ -1305,7 +1309,7 @@ test "someone who goes quiet among computers frees the studio after three steps"
 }
 
 test "a move or a new contest wipes out the misses, and nobody is warned once it's over" {
-  with_quick_server(() => {
+  with_server(time_limit: "2s", () => {
     for typed in ["join ann\ninvite\ninvite\nstart\n", "next\n"] {
       heard = send_until("ann", typed, "THE STORMS MOVE")
       expect heard.count(warning) == 1 and heard.ends_with(warning)
@@ -1339,7 +1343,7 @@ test "whenever others go quiet, each costs me three time limits at most, and I k
   moves: [MoveCount; 3],
 ) {
   quiet_count = each(1..=3)
-  with_quick_server(() => {
+  with_server(time_limit: "2s", () => {
     _ = send("ann", "join ann{"\ninvite".repeat(3 - quiet_count)}")
     for i in 0..quiet_count { _ = join("p{i}") }
     _ = write_bytes("p0", "start\n", 0s)
@@ -1386,7 +1390,7 @@ test "whatever others send, a player who reads 10 KB a second and makes his move
   set_time_limit(120s)
   floods = [each(Flood.all), each(Flood.all)]
   flooders = each(2, 4)
-  with_quick_server(() => {
+  with_server(time_limit: "2s", () => {
     _ = join("bob")
     (heard, _) = tasks.all(
       () => play_slowly("bob"),
@@ -1413,7 +1417,8 @@ fn send_timed(connection: Str, line: Str) -> (Text, Int) {
 }
 
 test "fifty comings and fifty goings work at once, and again a few seconds after a flood" {
-  with_ann_after([], () => {
+  with_server(() => {
+    _ = join("ann")
     _ = join("bob")
     _ = receive("ann")
     pair = "invite\ndismiss careful-1\n"
@@ -1431,17 +1436,16 @@ test "fifty comings and fifty goings work at once, and again a few seconds after
   })
 }
 
-// bob has sent minutes' worth of comings and goings, and ann isn't reading.
-fn with_flood_under_way(scenario: fn()) {
-  with_ann_after([], () => {
-    _ = send("bob", "join bob\n{"invite\ndismiss careful-1\n".repeat(2500)}")
-    wait(1s)
-    scenario()
-  })
+// Has bob send minutes' worth of comings and goings, while ann isn't reading.
+fn start_flood() {
+  _ = join("ann")
+  _ = send("bob", "join bob\n{"invite\ndismiss careful-1\n".repeat(2500)}")
+  wait(1s)
 }
 
 test "a flood keeps nobody else waiting" {
-  with_flood_under_way(() => {
+  with_server(() => {
+    start_flood()
     _ = receive("cy")
     (heard, ms) = send_timed("cy", "join cy\n{"look\n".repeat(50)}quit")
     expect heard.contains("cy walks in.") and heard.ends_with("Goodbye.\n") and ms < 200
@@ -1449,7 +1453,8 @@ test "a flood keeps nobody else waiting" {
 }
 
 test "a shutdown doesn't wait for a flood to end" {
-  with_flood_under_way(() => {
+  with_server(() => {
+    start_flood()
     since = checkpoint()
     send_sigterm()
     expect since.exit_codes() == [0] and checkpoint().at - since.at < 1000
@@ -1460,7 +1465,7 @@ test "a shutdown doesn't wait for a flood to end" {
 }
 
 test "a quiet player who isn't reading loses his seat just as soon, and can't unseat his namesake" {
-  with_quick_server(() => {
+  with_server(time_limit: "2s", () => {
     _ = send("mal", "join mal\ninvite\ninvite\nstart")
     _ = send_at_once([("mal", "rules\n".repeat(200) + "quit")])
     wait(9s)
