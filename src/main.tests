@@ -1253,14 +1253,21 @@ fn moves_for(text: Str) -> Text {
   moves.join("")
 }
 
-// Makes each move at once, and returns all that's sent up to the final standings.
-fn play_to_the_end(name: Str) -> Text {
+// Makes each move as soon as its prompt has been read, and returns all that's sent up to the final
+// standings. After `max_moves` the player only listens, and may get the goodbye instead. A slow
+// reader takes in 10 KB a second.
+fn play_as(name: Str, max_moves: Int? = none, reads_slowly: Bool = false) -> Text {
+  // A long read would take in a whole flood at full speed.
+  timeout = if reads_slowly { 10ms } else { 1m }
   var heard = "", news = ""
-  while not heard.contains("FINAL STANDINGS") {
-    reply = write_bytes(name, moves_for(news), 1m)
+  while not news.contains("FINAL STANDINGS") {
+    is_quiet = max_moves is some(limit) and moves_for(heard).count("\n") > limit
+    reply = write_bytes(name, if is_quiet { "" } else { moves_for(news) }, timeout)
     news = reply.bytes().utf8_lossy()
-    expect not reply.is_closed() and news != ""
     heard.add(news)
+    if is_quiet and heard.ends_with(quiet_goodbye) { break }
+    expect not reply.is_closed()
+    if reads_slowly { _ = tasks.sleep(100us * news.size) } else { expect news != "" }
   }
 
   heard
@@ -1271,7 +1278,7 @@ test "a stranger who makes no move is waited for three times, and then loses his
     _ = send("ann", "join ann{"\ninvite".repeat(5)}")
     _ = send("mal", "join mal\nstart")
     (anns, mals) = tasks.all(
-      () => play_to_the_end("ann"),
+      () => play_as("ann"),
       () => {
         var heard = ""
         for _ in 0..60 {
@@ -1324,19 +1331,6 @@ test "a move or a new contest wipes out the misses, and nobody is warned once it
   })
 }
 
-// Makes this many moves at once, and then only listens. Returns all that's sent.
-fn play_then_go_quiet(name: Str, moves: Int) -> Text {
-  var heard = "", news = ""
-  while not heard.contains("FINAL STANDINGS") and not heard.ends_with(quiet_goodbye) {
-    is_playing = moves_for(heard).count("\n") <= moves
-    news = write_bytes(name, if is_playing { moves_for(news) } else { "" }, 1m).bytes().utf8_lossy()
-    expect news != ""
-    heard.add(news)
-  }
-
-  heard
-}
-
 type MoveCount = Int where 0 <= it <= 11
 
 test "whenever others go quiet, each costs me three time limits at most, and I keep my seat" (
@@ -1348,26 +1342,11 @@ test "whenever others go quiet, each costs me three time limits at most, and I k
     for i in 0..quiet_count { _ = join("p{i}") }
     _ = write_bytes("p0", "start\n", 0s)
     (heard, _) = tasks.all(
-      () => play_to_the_end("ann"),
-      () => tasks.map_index(quiet_count, i => play_then_go_quiet("p{i}", moves[i])),
+      () => play_as("ann"),
+      () => tasks.map_index(quiet_count, i => play_as("p{i}", max_moves: moves[i])),
     )
     expect heard.count("Time's up.") <= 3 * quiet_count and not heard.contains(warning)
   })
-}
-
-// Reads 10 KB a second, and makes each move once its prompt has been read. Returns all that's sent,
-// up to the final standings.
-fn play_slowly(name: Str) -> Text {
-  var heard = "", news = ""
-  while not news.contains("FINAL STANDINGS") {
-    reply = write_bytes(name, moves_for(news), 10ms)
-    expect not reply.is_closed()
-    news = reply.bytes().utf8_lossy()
-    heard.add(news)
-    _ = tasks.sleep(100us * news.size)
-  }
-
-  heard
 }
 
 // What a flooder sends after each `join`, and how many times they connect.
@@ -1393,7 +1372,7 @@ test "whatever others send, a player who reads 10 KB a second and makes his move
   with_server(time_limit: "2s", () => {
     _ = join("bob")
     (heard, _) = tasks.all(
-      () => play_slowly("bob"),
+      () => play_as("bob", reads_slowly: true),
       () => {
         tasks.each_index(flooders, i => floods[i % 2].run("flooder0000{i}"))
 
