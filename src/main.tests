@@ -1,32 +1,17 @@
 // These tests run the real main on a simulated network and clock.
 import tasks
 import server/scenarios { checkpoint, close, send_sigterm, wait, write_bytes, write_bytes_until }
-
 import ./chart
 import ./computer { Style }
 import ./sky { Color, Sky }
 import ./working
+import ./scenes/helpers {
+  announce_all, can_start, cast, invite_hint, is_refused, join, join_and_type, make_news,
+  play_all_rounds, play_as, play_round, play_until_round, quiet_goodbye, receive, send,
+  send_at_once, send_until, start_contest, warning, with_server,
+}
 
 with scenarios
-
-// Runs the real main on a simulated network and clock. A flag that's none is left out.
-fn with_server(seed: u64? = 7, time_limit: Str? = none, scenario: fn()) {
-  var flags = "--listen 127.0.0.1:8090"
-  if seed is some(number) { flags.add(" --seed {number}") }
-  if time_limit is some(limit) { flags.add(" --time-limit {limit}") }
-  scenarios.run(main, settings: flags.words().list(), scenario)
-}
-
-// Sends a line on the named connection, which stays open, and returns what arrives.
-fn send(connection: Str, line: Str) -> Text {
-  write_bytes(connection, "{line}\n", 200ms).bytes().utf8_lossy()
-}
-
-fn receive(connection: Str) -> Text { write_bytes(connection, "", 200ms).bytes().utf8_lossy() }
-
-fn join(name: Str) -> Text { send(name, "join {name}") }
-
-const invite_hint = "Type 'invite' to add a computer presenter."
 
 test "players hear who comes and goes in their own studio" {
   with_server(() => {
@@ -153,22 +138,6 @@ test "news gets through at any point in a line, and the line gets one reply once
   })
 }
 
-// Has visitors walk in on ann and leave again, and returns the news that this makes for her.
-fn make_news(visits: Int) -> Text {
-  var news = ""
-  for visit in 0..visits {
-    name = "visitor{visit.zero_pad(5)}"
-    expect write_bytes(name, "join {name}\nquit\n", 1s).is_closed()
-    close(name)
-    news.add(
-      "{name} walks in. In the studio: ann, {name}.\nWaiting for 1 more presenter. {invite_hint}\n"
-    )
-    news.add("{name} has left. In the studio: ann.\nWaiting for 2 more presenters. {invite_hint}\n")
-  }
-
-  news
-}
-
 // The network holds 64 KB for a player who isn't reading, and their outbox holds as much again.
 test "a player who falls behind gets all of the news when they catch up" {
   with_server(() => {
@@ -213,15 +182,6 @@ test "a shutdown says goodbye, and doesn't wait for the players" {
     expect checkpoint().at - since.at < 1000
     expect receive("ann") == "The server is shutting down. Goodbye.\n"
   })
-}
-
-const cast: List<Text> = ["ann", "bob", "cy"]
-
-// Returns what each of the cast is sent as the first round opens.
-fn start_contest() -> List<Text> {
-  for name in cast { _ = join(name) }
-  for name in cast { _ = receive(name) }
-  [send("ann", "start"), receive("bob"), receive("cy")]
 }
 
 test "a contest needs three presenters, and nobody joins it halfway" {
@@ -306,15 +266,6 @@ test "presenters announce in turn, and hear the earlier forecasts first" {
   })
 }
 
-// Has the server find all of these lines waiting at once, and returns what each of the cast is
-// sent.
-fn send_at_once(lines: [(Str, Str)]) -> List<Text> {
-  scenarios.main_host().pause(1s)
-  for (name, line) in lines { expect send(name, line) == "" }
-  wait(1s)
-  cast.map(name => receive(name))
-}
-
 test "a refusal doesn't tell me that it's my turn before I've heard the earlier forecast" {
   with_server(() => {
     _ = start_contest()
@@ -393,13 +344,6 @@ test "the turn passes over presenters who have left" {
   })
 }
 
-// Takes everyone's turn in this order, and returns what each is sent last.
-fn announce_all(order: [Text], chances: Str = "50 50 50 50") -> List<Text> {
-  var heard = Map<Text, Text>()
-  for name in order { heard[name] = send(name, "forecast {chances}") }
-  order.map(name => "{heard.get(name) else ""}{receive(name)}")
-}
-
 test "everyone gets one revision, after the last announcement" {
   with_server(() => {
     _ = start_contest()
@@ -463,29 +407,6 @@ test "a presenter who leaves isn't waited for, and their announcement stands" {
     close("bob")
     expect receive("cy").contains("bob (green)              10>10    20>20    30>30    40>40")
   })
-}
-
-// Plays a round in which everyone says 50%, and returns what the last in the order is sent.
-fn play_round(order: [Text]) -> Text {
-  expect announce_all(order).all(text => not text.contains("Sorry"))
-  order.map(name => send(name, "keep")).last() else ""
-}
-
-// Plays on from the start of a contest until this round opens, and reads all of the cast's news.
-fn play_until_round(number: Int) {
-  for opener in 0..number - 1 {
-    _ = play_round(cast[opener..] + cast[..opener])
-    for name in cast { _ = send(name, "next") }
-  }
-
-  for name in cast { _ = receive(name) }
-}
-
-// Plays on from the start of a contest until it's over, and reads all of the cast's news.
-fn play_all_rounds() {
-  play_until_round(3)
-  expect play_round(["cy", "ann", "bob"]).contains("FINAL STANDINGS")
-  for name in ["cy", "ann"] { expect receive(name).contains("FINAL STANDINGS") }
 }
 
 test "everyone opens one round, and then the studio is free for another contest" {
@@ -738,20 +659,6 @@ test "studios whose time is up at once all go on at once" {
     expect heard.all(text => text.starts_with("Time's up.\nDead air: ann"))
   })
 }
-
-// Takes a seat and types each of these lines, none of which may be refused.
-fn join_and_type(name: Str, lines: [Str]) {
-  _ = join(name)
-  for line in lines { expect not send(name, line).contains("Sorry") }
-}
-
-// Whether the line gets a refusal, and nothing else.
-fn is_refused(connection: Str, line: Str) -> Bool {
-  reply = send(connection, line)
-  reply.starts_with("Sorry: ") and reply.count("\n") == 1
-}
-
-const can_start = "Anyone can type 'start' to begin.\n"
 
 test "a computer takes the lowest free number, and the last to arrive makes room for a person" {
   with_server(() => {
@@ -1227,50 +1134,6 @@ test "the last round's why is only for those who played it, and only until the n
       expect send(name, "why") == "{working.explain(view, none)}\n"
     }
   })
-}
-
-const warning = "Miss one more step and you'll lose your seat.\n"
-const quiet_goodbye = "You were quiet for too long. Goodbye.\n"
-
-// Sends these bytes, and returns all that arrives until this text does.
-fn send_until(connection: Str, typed: Str, awaited: Str) -> Text {
-  reply = write_bytes_until(connection, typed, 1m, so_far => so_far.bytes().contains(awaited))
-  expect reply.bytes().contains(awaited)
-  reply.bytes().utf8_lossy()
-}
-
-// The moves that this text asks for.
-fn moves_for(text: Str) -> Text {
-  prompts = [
-    ("YOUR TURN", "forecast 1 2 3 4"),
-    ("IN PRIVATE", "revise 1 2 3 4"),
-    ("Type 'next'", "next"),
-  ]
-  moves = text.lines().filter_map(line => {
-    prompts.first_where(prompt => line.starts_with(prompt.0)).map(prompt => "{prompt.1}\n")
-  })
-
-  moves.join("")
-}
-
-// Makes each move as soon as its prompt has been read, and returns all that's sent up to the final
-// standings. After `max_moves` the player only listens, and may get the goodbye instead. A slow
-// reader takes in 10 KB a second.
-fn play_as(name: Str, max_moves: Int? = none, reads_slowly: Bool = false) -> Text {
-  // A long read would take in a whole flood at full speed.
-  timeout = if reads_slowly { 10ms } else { 1m }
-  var heard = "", news = ""
-  while not news.contains("FINAL STANDINGS") {
-    is_quiet = max_moves is some(limit) and moves_for(heard).count("\n") > limit
-    reply = write_bytes(name, if is_quiet { "" } else { moves_for(news) }, timeout)
-    news = reply.bytes().utf8_lossy()
-    heard.add(news)
-    if is_quiet and heard.ends_with(quiet_goodbye) { break }
-    expect not reply.is_closed()
-    if reads_slowly { _ = tasks.sleep(100us * news.size) } else { expect news != "" }
-  }
-
-  heard
 }
 
 test "a stranger who makes no move is waited for three times, and then loses his seat" {
