@@ -74,6 +74,13 @@ pub fn make_news(visits: Int) -> Text {
   news
 }
 
+// Has bob send minutes' worth of comings and goings, while ann isn't reading.
+pub fn start_flood() {
+  _ = join("ann")
+  _ = send("bob", "join bob\n{"invite\ndismiss careful-1\n".repeat(2500)}")
+  wait(1s)
+}
+
 // Returns what each of the cast is sent as the first round opens.
 pub fn start_contest() -> List<Text> {
   for name in cast { _ = join(name) }
