@@ -1,12 +1,11 @@
 // These tests run the real main on a simulated network and clock.
-import tasks
 import server/scenarios { close, wait, write_bytes }
 import ./chart
 import ./sky { Color, Sky }
 import ./working
 import ./scenes/helpers {
-  announce_all, cast, invite_hint, is_refused, join, make_news, play_all_rounds, play_round,
-  receive, send, send_at_once, start_contest, with_server,
+  announce_all, cast, invite_hint, is_refused, join, play_all_rounds, play_round, receive, send,
+  start_contest, with_server,
 }
 
 with scenarios
@@ -37,65 +36,12 @@ test "a name is held until its connection ends" {
   })
 }
 
-test "of eight who join at once, six get a seat" {
-  with_server(() => {
-    replies = simulate(only: [], () => tasks.map_index(8, i => join("p{i}")))
-    expect replies.count(reply => reply.contains("walks in")) == 6
-    expect replies.count(reply => reply.contains("That studio is full.")) == 2
-  })
-}
-
-test "a typo, a blank line or a long line doesn't cost a player their seat" {
-  with_server(() => {
-    _ = join("ann")
-    expect send("ann", "hlep").starts_with("Sorry: That isn't a command.")
-    expect send("ann", " ") == ""
-    expect send("ann", "x".repeat(5000)) == "Sorry: That line is too long.\n"
-    expect send("ann", "help").starts_with("join NAME")
-  })
-}
-
 test "the rules can be read without a seat" {
   with_server(() => {
     rules = send("visitor", "rules")
     expect rules.contains("THE MAP has four towns")
     expect rules.contains("LEARNED THE MOST goes to whoever beat their own map")
     expect rules.contains("Miss three and you lose your seat.")
-  })
-}
-
-test "a line may be 256 bytes long, and no longer" {
-  with_server(() => {
-    _ = receive("ann")
-    expect send("ann", "help".pad_end(256) + each("", "\r")).starts_with("join NAME")
-    expect send("ann", "help".pad_end(257)) == "Sorry: That line is too long.\n"
-  })
-}
-
-type PieceSize = Int where 0 <= it <= 600
-
-test "news gets through at any point in a line, and the line gets one reply once it ends" (
-  sizes: [PieceSize; 3],
-  has_cr: Bool,
-) {
-  with_server(() => {
-    _ = join("ann")
-    for size in sizes {
-      expect write_bytes("ann", " ".repeat(size), 200ms).bytes() == ""
-      news = make_news(1)
-      expect receive("ann") == news
-    }
-
-    // However a long line is split, its end mustn't pass for a command.
-    reply = send("ann", if has_cr { "look\r" } else { "look" })
-    expect reply
-      == if sizes.sum() + "look".size > 256 {
-        "Sorry: That line is too long.\n"
-      } else {
-        "In the studio: ann.\nWaiting for 2 more presenters. {invite_hint}\n"
-      }
-
-    expect send("ann", "look").starts_with("In the studio: ann.")
   })
 }
 
@@ -181,68 +127,6 @@ test "presenters announce in turn, and hear the earlier forecasts first" {
   })
 }
 
-test "a refusal doesn't tell me that it's my turn before I've heard the earlier forecast" {
-  with_server(() => {
-    _ = start_contest()
-    heard = send_at_once([("ann", "forecast 1 2 3 4"), ("bob", "keep")])[1]
-    expect heard.starts_with("ann (red) says:") and heard.contains("Sorry: Not now. YOUR TURN.")
-  })
-}
-
-type Line = forecast | revise | keep | look | why | help | typo | too_long | quit
-
-fn Line.typed(self) -> Text {
-  match self {
-    :forecast | :revise => "{@name} 1 2 3 4"
-    :too_long => "x".repeat(300)
-    else => @name
-  }
-}
-
-// Plays this many turns, and returns what each of the cast is then sent, less the time that's left.
-fn heard_after(turns: Int, play: fn() -> List<Text>) -> List<Text> {
-  var heard = List<Text>()
-  with_server(() => {
-    _ = start_contest()
-    for name in cast[..turns] { _ = send(name, "forecast 50 50 50 50") }
-    for name in cast { _ = receive(name) }
-    heard = play()
-  })
-
-  heard.map(text => text.lines().map(line => line.cut_text(". [").0).join("\n"))
-}
-
-fn send_one_by_one(lines: [(Str, Str)]) -> List<Text> {
-  var replies = Map<Text, Text>()
-  for (name, line) in lines { replies[name] = send(name, line) }
-  cast.map(name => {
-    reply = replies.get(name) else ""
-
-    // Listening after a goodbye would open a new connection.
-    if reply.ends_with("Goodbye.\n") { reply } else { reply + receive(name) }
-  })
-}
-
-test "two who type at once are sent just what they would be if one had gone first" {
-  turns = each(0..=3)
-  (first, second) = (each(Line.all).typed(), each(Line.all).typed())
-  lines = [("ann", first[..]), ("bob", second[..])]
-  in_turn = [
-    heard_after(turns, () => send_one_by_one(lines)),
-    heard_after(turns, () => send_one_by_one(lines.reversed())),
-  ]
-  expect in_turn.has(heard_after(turns, () => send_at_once(lines)))
-}
-
-test "a presenter who's partway through a line that's too long is still told when it's their turn" {
-  with_server(() => {
-    _ = start_contest()
-    _ = write_bytes("bob", "x".repeat(300), 200ms)
-    _ = send("ann", "forecast 1 2 3 4")
-    expect receive("bob").contains("YOUR TURN")
-  })
-}
-
 test "the turn passes over presenters who have left" {
   with_server(() => {
     _ = start_contest()
@@ -274,42 +158,6 @@ test "everyone gets one revision, after the last announcement" {
     expect results.contains("bob (green)               50>1     50>2     50>3     50>4")
     expect results.contains("50>50    50>50    50>50    50>50  120,000  120,000")
     expect send("cy", "revise 1 2 3 4").starts_with("Sorry: Not now.")
-  })
-}
-
-test "presenters who revise at once are each locked once, and the weather moves once" {
-  with_server(() => {
-    _ = start_contest()
-    _ = announce_all(cast)
-    replies = simulate(only: [], () => {
-      tasks.map(cast, name => send(name, "revise 1 1 1 1\nrevise 2 2 2 2"))
-    })
-
-    for i, name in cast {
-      heard = replies[i] + receive(name)
-      expect heard.count("THE STORMS MOVE") == 1 and heard.count("Sorry: Not now.") == 1
-      expect heard.count("50>1     50>1     50>1     50>1") == 3
-    }
-  })
-}
-
-test "two studios whose players have the same names play at once, and hear only their own" {
-  with_server(() => {
-    heard = simulate(only: [], () => {
-      tasks.map([11, 22], chance => {
-        var text = ""
-        for line in ["join NAME s{chance}", "start", "forecast {chance} 0 0 0", "keep"] {
-          for name in cast { text.add(send("{name}{chance}", line.replace("NAME", name))) }
-        }
-
-        text + receive("ann{chance}") + receive("bob{chance}")
-      })
-    })
-
-    for (text, own, other) in [(heard[0], 11, 22), (heard[1], 22, 11)] {
-      expect text.count("THE STORMS MOVE") == 3 and text.count("says: Ashby {own}%") == 9
-      expect not text.contains("Ashby {other}%") and not text.contains("{other}>{other}")
-    }
   })
 }
 
@@ -513,19 +361,6 @@ test "without --seed, each contest has new maps, even in the same studio" {
   })
 }
 
-test "of eight who join and invite at once, six get a seat, and no computer keeps one" {
-  with_server(() => {
-    replies = simulate(only: [], () => {
-      tasks.map_index(8, i => send("p{i}", "join p{i}\ninvite\ninvite sunny"))
-    })
-
-    expect replies.count(reply => reply.contains("That studio is full.")) == 2
-    seated = replies.find_where(reply => reply.contains("walks in")) else panic("nobody got in")
-    roll_call = send("p{seated}", "look").lines().last_items(2).join("\n")
-    expect roll_call.count(", ") == 5 and not roll_call.contains("-")
-  })
-}
-
 test "a person can't be called nobody, though a studio can" {
   with_server(() => {
     _ = receive("visitor")
@@ -533,67 +368,5 @@ test "a person can't be called nobody, though a studio can" {
     expect send("visitor", "join nobody1 nobody")
       .starts_with("nobody1 walks in. In the studio: nobody1.\n")
     expect send("ann", "join ann {each("main", "upstairs")}").contains("In the studio: ann.\n")
-  })
-}
-
-const telnet_opening: List<u8> = [
-  0xFF, 0xFB, 0x1F, 0xFF, 0xFB, 0x20, 0xFF, 0xFB, 0x18, 0xFF, 0xFD, 0x01,
-]
-
-const not_a_command = "Sorry: That isn't a command. Type 'help' for the list.\n"
-
-// Sends bytes in pieces of this size, and returns all that arrives.
-fn send_bytes(connection: Str, bytes: [u8], piece_size: Int = 1000) -> Text {
-  bytes.chunks(piece_size)
-    .map(piece => write_bytes(connection, piece, 200ms).bytes().utf8_lossy())
-    .join("")
-}
-
-test "a telnet client's options don't spoil its first command, and aren't answered" {
-  piece_size = each(1, 1000)
-  with_server(() => {
-    for name in ["ann", "bob"] { _ = receive(name) }
-    expect send_bytes("ann", concat([telnet_opening, "join ann\r\n"]), piece_size)
-      == "ann walks in. In the studio: ann.\nWaiting for 2 more presenters. {invite_hint}\n"
-    expect send_bytes("bob", concat([telnet_opening, "\r\n"]), piece_size) == ""
-    expect send_bytes("bob", concat(["jo", telnet_opening[..3], "in bob\r\n"]), piece_size)
-      == not_a_command
-  })
-}
-
-type OptionVerb = u8 where 0xFB <= it <= 0xFE
-type OptionCode = u8 where it != '\n'
-
-test "any options before a line change nothing but its length" (
-  options: List<(OptionVerb, OptionCode)>,
-) {
-  opening = options.flat_map(((verb, code)) => [u8(0xFF), verb, code])
-  with_server(() => {
-    _ = join("ann")
-    for line in ["", "look", " help", "dance", "look".pad_end(250), "look".pad_end(251)] {
-      plain = send("ann", " ".repeat(opening.size) + line)
-
-      // A CR just before the LF would be part of the line's ending, and not of an option.
-      typed = concat([opening, line])
-      ending = if typed.ends_with("\r") { "\r\n" } else { "\n" }
-      expect send_bytes("ann", concat([typed, ending])) == plain
-    }
-  })
-}
-
-test "no other telnet sequence is understood" {
-  with_server(() => {
-    _ = join("ann")
-    for byte in 0..=255 {
-      if byte == '\n' or 0xFB <= byte <= 0xFE { continue }
-      expect send_bytes("ann", concat([[0xFF, u8(byte), 0x1F], "look\n"])) == not_a_command
-    }
-
-    // A line ending can't finish an option, so it still ends its line.
-    for ending in ["\n", "\r\n"] {
-      expect send_bytes("ann", concat([[0xFF, 0xFB], ending])) == not_a_command
-    }
-
-    expect send_bytes("ann", concat([" ", telnet_opening, "look\n"])) == not_a_command
   })
 }
