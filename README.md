@@ -94,5 +94,5 @@ The proofs cover a contest's own rules, and when a studio takes a person's seat 
 - The compiler checks that storms are read only for the opening map, `look`, `why`, a computer's moves, the weather and the results. src/main.stet lists those functions, and a new way to read storms has to be allowed in package.stet. That doesn't stop code from passing one player's map on to another, or making the storms public or printable, which only tests would notice. Nothing checks whether the time that a reply takes gives a secret away.
 - src/model.tests is a plain version of a studio. Over long runs of random moves, each player has to be sent exactly what it says, and the same commands have to be refused. It works out own odds, the answers to `why`, learning, missed steps and the computers' seats and forecasts for itself. It shares the real code's maps, true odds, table layout, test of overconfidence and naming of the winners, and doesn't have the words of a refusal.
 - Other tests cover each square of a map, that the results show every storm that lasted but for the jacket's, that no jacket misses more storms in the long run, that it rains as often as the true odds say, the verdicts on overconfidence and learning, and that a contest ends whatever its players do.
-- src/main.tests runs the server on a simulated network, with players who act at once, go quiet, flood a slow reader, stop reading or drop out. Two who type at once have to be sent what they would be if one had gone first. It covers the flags, and checks that with another seed, nothing that a presenter is sent before the weather moves is different but their own map and its working.
+- src/scenes/ runs the server on a simulated network, with players who act at once, go quiet, flood a slow reader, stop reading or drop out. Two who type at once have to be sent what they would be if one had gone first. It covers the flags, and checks that with another seed, nothing that a presenter is sent before the weather moves is different but their own map and its working.
 - test/contests.py plays 120 contests at once against the built server, and works out the odds, the answers to `why`, the points and who learned the most for itself, from the printed maps. It then plays 120 more, each alone against five computers, and checks their final forecasts and points. test/floods.py floods a player who reads at 10 KB a second. test/full_server.py fills the server until it turns a player away, and test/full_memory.py checks that a full house of players who flood it and never read can't use up its memory.

@@ -1,46 +1,10 @@
-// These tests run the real main on a simulated network and clock.
-import server/scenarios { close, wait, write_bytes }
-import ./scenes/helpers {
-  announce_all, cast, invite_hint, is_refused, join, play_round, receive, send, start_contest,
-  with_server,
+// The course of a contest: its turns, revisions and rounds, and going on without those who leave.
+import server/scenarios { close, wait }
+import ./helpers {
+  announce_all, cast, invite_hint, join, play_round, receive, send, start_contest, with_server,
 }
 
 with scenarios
-
-test "players hear who comes and goes in their own studio" {
-  with_server(() => {
-    expect receive("ann").starts_with("THE VANISHING FORECASTER\n")
-    expect join("ann").starts_with("ann walks in. In the studio: ann.")
-    expect send("other", "join ann upstairs").contains("In the studio: ann.")
-    _ = join("bob")
-    expect receive("ann").starts_with("bob walks in. In the studio: ann, bob.")
-
-    goodbye = write_bytes("bob", "quit\r\n", 1s)
-    expect goodbye.bytes() == "Goodbye.\n" and goodbye.is_closed()
-    expect receive("ann").starts_with("bob has left. In the studio: ann.")
-    expect receive("other") == ""
-  })
-}
-
-test "a name is held until its connection ends" {
-  with_server(() => {
-    _ = join("ann")
-    expect send("ann", "join bob") == "Sorry: You already have a seat.\n"
-    expect send("twin", "join ANN").ends_with("already has that name.\n")
-    close("ann")
-    wait(1s)
-    expect send("twin", "join ann").starts_with("ann walks in. In the studio: ann.")
-  })
-}
-
-test "the rules can be read without a seat" {
-  with_server(() => {
-    rules = send("visitor", "rules")
-    expect rules.contains("THE MAP has four towns")
-    expect rules.contains("LEARNED THE MOST goes to whoever beat their own map")
-    expect rules.contains("Miss three and you lose your seat.")
-  })
-}
 
 test "a contest needs three presenters, and nobody joins it halfway" {
   with_server(() => {
@@ -69,22 +33,6 @@ test "presenters announce in turn, and hear the earlier forecasts first" {
   })
 }
 
-test "the turn passes over presenters who have left" {
-  with_server(() => {
-    _ = start_contest()
-    close("bob")
-    wait(1s)
-    close("ann")
-    expect receive("cy").starts_with("""
-      bob has left.
-      ann has left.
-      Dead air: ann gives no forecast.
-      Dead air: bob gives no forecast.
-      YOUR TURN.
-      """)
-  })
-}
-
 test "everyone gets one revision, after the last announcement" {
   with_server(() => {
     _ = start_contest()
@@ -100,17 +48,6 @@ test "everyone gets one revision, after the last announcement" {
     expect results.contains("bob (green)               50>1     50>2     50>3     50>4")
     expect results.contains("50>50    50>50    50>50    50>50  120,000  120,000")
     expect send("cy", "revise 1 2 3 4").starts_with("Sorry: Not now.")
-  })
-}
-
-test "a presenter who leaves isn't waited for, and their announcement stands" {
-  with_server(() => {
-    _ = start_contest()
-    _ = announce_all(cast, "10 20 30 40")
-    _ = send("ann", "keep")
-    _ = send("cy", "keep")
-    close("bob")
-    expect receive("cy").contains("bob (green)              10>10    20>20    30>30    40>40")
   })
 }
 
@@ -135,6 +72,33 @@ test "everyone opens one round, and then the studio is free for another contest"
   })
 }
 
+test "the turn passes over presenters who have left" {
+  with_server(() => {
+    _ = start_contest()
+    close("bob")
+    wait(1s)
+    close("ann")
+    expect receive("cy").starts_with("""
+      bob has left.
+      ann has left.
+      Dead air: ann gives no forecast.
+      Dead air: bob gives no forecast.
+      YOUR TURN.
+      """)
+  })
+}
+
+test "a presenter who leaves isn't waited for, and their announcement stands" {
+  with_server(() => {
+    _ = start_contest()
+    _ = announce_all(cast, "10 20 30 40")
+    _ = send("ann", "keep")
+    _ = send("cy", "keep")
+    close("bob")
+    expect receive("cy").contains("bob (green)              10>10    20>20    30>30    40>40")
+  })
+}
+
 test "the next round doesn't wait for a presenter who leaves" {
   with_server(() => {
     _ = start_contest()
@@ -143,15 +107,5 @@ test "the next round doesn't wait for a presenter who leaves" {
     _ = send("cy", "next")
     close("bob")
     expect receive("cy").contains("Dead air: bob gives no forecast.\nYOUR TURN.")
-  })
-}
-
-test "a person can't be called nobody, though a studio can" {
-  with_server(() => {
-    _ = receive("visitor")
-    expect is_refused("visitor", "join nobody") and is_refused("visitor", "join NoBody upstairs")
-    expect send("visitor", "join nobody1 nobody")
-      .starts_with("nobody1 walks in. In the studio: nobody1.\n")
-    expect send("ann", "join ann {each("main", "upstairs")}").contains("In the studio: ann.\n")
   })
 }
