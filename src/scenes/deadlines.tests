@@ -3,8 +3,8 @@ import tasks
 import server/scenarios { checkpoint, wait, write_bytes, write_bytes_until }
 import /src/main
 import ./helpers {
-  can_start, cast, join, play_as, quiet_goodbye, receive, send, send_at_once, send_until,
-  start_contest, warning, with_server,
+  can_start, cast, join, join_and_type, play_as, quiet_goodbye, receive, send, send_at_once,
+  send_until, start_contest, warning, with_server,
 }
 
 with scenarios
@@ -132,6 +132,56 @@ test "someone who goes quiet among computers frees the studio after three steps"
     heard = last.bytes().utf8_lossy()
     expect heard.count("Time's up.") == 3 and heard.ends_with(quiet_goodbye) and last.is_closed()
     expect join("ann").contains("ann walks in. In the studio: ann.\n")
+  })
+}
+
+test "two who lose their seats together leave in speaking order, and don't hear of each other" {
+  with_server(time_limit: "3s", () => {
+    _ = start_contest()
+    _ = send("ann", "forecast 1 2 3 4")
+    (anns, others) = tasks.all(
+      () => play_as("ann"),
+      () => tasks.map(cast[1..], name => play_as(name, max_moves: 0)),
+    )
+
+    for heard in others {
+      expect heard.count("Time's up.") == 4 and heard.ends_with(quiet_goodbye)
+      expect not heard.contains("has left.")
+    }
+
+    expect anns.contains("""
+      Order: bob (green), cy (blue), ann (red).
+
+      bob is on air.
+      bob has left.
+      Dead air: bob gives no forecast.
+      cy is on air.
+      cy has left.
+      Dead air: cy gives no forecast.
+      YOUR TURN.
+      """)
+  })
+}
+
+test "a third miss costs the seat even if it ends the contest, and the goodbye comes last" {
+  with_server(time_limit: "3s", () => {
+    moves = "forecast 1 2 3 4\nkeep"
+    join_and_type("ann", ["invite", "invite", "start", moves, "next", moves])
+    steps = play_as("ann", max_moves: 0).split_text("Time's up.\n").list()
+    expect steps.map(step => step.count(warning)) == [0, 0, 1, 0]
+    expect steps[3].starts_with("\n=== THE STORMS MOVE") and steps[3].contains("FINAL STANDINGS")
+    roll_call = "In the studio: ann, careful-1, careful-2.\n{can_start}"
+    expect steps[3].ends_with(roll_call + quiet_goodbye)
+    expect join("bob").contains("bob walks in. In the studio: bob.\n")
+  })
+}
+
+test "a move that's refused doesn't clear a miss" {
+  with_server(time_limit: "3s", () => {
+    _ = send_until("ann", "join ann\ninvite\ninvite\nstart\n", "Time's up.")
+    expect send("ann", "keep")
+      == "Sorry: You announced nothing to keep. IN PRIVATE: Type 'revise A C D E'. [3s]\n"
+    expect send_until("ann", "", "Time's up.").ends_with(warning)
   })
 }
 
