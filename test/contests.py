@@ -8,10 +8,10 @@ colleagues pays.
 import asyncio
 import os
 import re
-import subprocess
+
+from harness import HOST, PORT, running_server
 
 STUDIOS = int(os.environ.get("STUDIOS", 120))
-PORT = int(os.environ["PORT"])
 TOWNS = ["Ashby", "Corfe", "Dover", "Elgin"]
 WINDS = {"east": (3, 0), "west": (-3, 0), "south": (0, 3), "north": (0, -3)}
 
@@ -19,7 +19,7 @@ WINDS = {"east": (3, 0), "west": (-3, 0), "south": (0, 3), "north": (0, -3)}
 class Bot:
     async def join(self, name, studio):
         self.name, self.total, self.total_learning = name, 0, {0}
-        self.reader, self.writer = await asyncio.open_connection("127.0.0.1", PORT)
+        self.reader, self.writer = await asyncio.open_connection(HOST, PORT)
         self.send(f"join {name} {studio}")
         await self.read_through("walks in")
         return self
@@ -238,12 +238,7 @@ async def play_all():
     print(f"{STUDIOS} contests played, and revising paid in {sum(gain > 0 for gain in gains)}")
 
 
-server = subprocess.Popen(
-    [os.environ["PROGRAM"], "--listen", f"127.0.0.1:{PORT}"], stdout=subprocess.PIPE, text=True)
-try:
-    assert server.stdout.readline().startswith("listening on")
+with running_server() as server:
     asyncio.run(play_all())
     server.terminate()
     assert server.wait(10) == 0
-finally:
-    server.kill()

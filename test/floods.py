@@ -10,16 +10,16 @@ import re
 import select
 import socket
 import struct
-import subprocess
 import threading
 import time
 
-PORT = int(os.environ["PORT"])
+from harness import HOST, PORT, running_server
+
 SECONDS = int(os.environ.get("FLOOD_SECONDS", 5))
 
 
 def connect():
-    return socket.create_connection(("127.0.0.1", PORT))
+    return socket.create_connection((HOST, PORT))
 
 
 class Player:
@@ -86,11 +86,5 @@ def check(flood):
     assert bob.heard.count(b" walks in.") == bob.heard.count(b" has left.") + roll_call.count(",")
 
 
-server = subprocess.Popen(
-    [os.environ["PROGRAM"], "--listen", f"127.0.0.1:{PORT}"], stdout=subprocess.PIPE, text=True)
-try:
-    assert server.stdout.readline().startswith("listening on")
-    with concurrent.futures.ThreadPoolExecutor() as pool:
-        list(pool.map(check, [invite_and_dismiss, join_and_quit, join_and_reset]))
-finally:
-    server.kill()
+with running_server(), concurrent.futures.ThreadPoolExecutor() as pool:
+    list(pool.map(check, [invite_and_dismiss, join_and_quit, join_and_reset]))
