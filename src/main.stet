@@ -25,7 +25,7 @@ data Options is cli.Cli {
 
 // These are all of the ways to learn about storms, and package.stet refuses a new one. Each is
 // confined to the functions whose claims say who is told or what, so that no other message can
-// depend on a storm. See secrecy.stet.
+// depend on a storm. See contest/specs/secrecy.stet.
 claim never uses Sky.seen_by except [
   Contest.announce_for_computer,
   Contest.lock_in_computers,

@@ -1,4 +1,4 @@
-// Says when a contest may go on without a presenter, for the claims in contest.stet.
+// Says when a contest may go on without a person, for the claims in contest.stet.
 part of contest
 
 // Why a contest changed. A presenter is given by the place that they had before the change.
