@@ -1,4 +1,5 @@
-// Runs a contest: it takes the presenters' moves to the round, and tells them what happens.
+// Runs a contest: it takes the presenters' moves to the round, and has them told what happens.
+part contest/pages, contest/telling
 part contest/specs/computers, contest/specs/people, contest/specs/progress, contest/specs/secrecy
 
 import random
@@ -23,8 +24,6 @@ data Presenter {
   is_ready: Bool = false,
   total: Standing,  // over the rounds so far
 }
-
-fn Presenter.label(self) -> Text { "{@name} ({@jacket.name})" }
 
 // Only these presenters are told anything, or waited for.
 fn Presenter.is_connected(self) -> Bool { @is_present and @style is none }
@@ -248,24 +247,9 @@ fn Contest.open_round(edit self, edit mail: Mail) {
   proved require @outcome is none and every presenter in @presenters { not presenter.is_ready }
   claim opens_fairly(self) and computers_play_fair(self) and @presenters == old @presenters
 
-  labels = @presenters.map(presenter => presenter.label())
-  order = labels.chunks(3).map(line => line.join(", ")).join(",\n       ")
+  order = @speaking_order()
   for place in 0..@presenters.size { @show_map(edit mail, place, order) }
   @call_speaker(edit mail)
-}
-
-fn Contest.show_map(self, edit mail: Mail, place: Size, order: Str) {
-  claim before Sky.seen_by(_, jacket) { jacket == @presenters[place].jacket }
-  claim before Mail.tell(_, to, _) { to == @presenters[place].name }
-
-  @tell(edit mail, place, "\n{@map_page(place)}\nOrder: {order}.\n")
-}
-
-fn Contest.show_results(self, edit mail: Mail, place: Size, outcome: Outcome) {
-  claim before Sky.seen_by(_, jacket) { jacket == @presenters[place].jacket }
-  claim before Mail.tell(_, to, _) { to == @presenters[place].name }
-
-  @tell(edit mail, place, "\n{@results_page(place, outcome)}\n")
 }
 
 // Gives the turn to the next person who's still here, or opens the revisions. The computers make
@@ -437,69 +421,6 @@ fn Contest.next_round(edit self, edit mail: Mail) {
   @open_round(edit mail)
 }
 
-// What this presenter can do now, or what they're waiting for.
-fn Contest.prompt(self, place: Size) -> Text {
-  if @round.speaker() is some(speaker) {
-    if speaker != place { return @on_air(speaker) }
-    return "YOUR TURN. Type 'forecast A C D E', each town's % chance of rain. {@time_left()}"
-  }
-
-  if @presenters[place].is_ready { return "You're ready, and others are still reading." }
-  if @outcome is not none {
-    return "Type 'next' when you're ready for round {@round_number + 1}. {@time_left()}"
-  }
-
-  if not @round.may_revise(place) { return "You've locked in, and others are still thinking." }
-  if @round.announcements()[place] is none {
-    return "IN PRIVATE: Type 'revise A C D E'. {@time_left()}"
-  }
-
-  "IN PRIVATE: Type 'revise A C D E' to change your chances, or 'keep'. {@time_left()}"
-}
-
-fn Contest.on_air(self, speaker: Size) -> Text { "{@presenters[speaker].name} is on air." }
-
-fn Contest.time_left(self) -> Text {
-  "[{max((@deadline - Clock.monotonic()).ms().ceil_div(1000), 0)}s]"
-}
-
-fn Contest.map_page(self, place: Size) -> Text {
-  view = @round.view(@presenters[place].jacket)
-  "=== ROUND {@round_number} OF {@presenters.size} ===\n{chart.before(view)}"
-}
-
-fn Contest.announcements(self) -> Text { announcements_table(@presenters, @round.announcements()) }
-
-fn announcements_table(presenters: [Presenter], announced: [Forecast?]) -> Text {
-  var text = board.row("Announced", board.towns())
-  for place, forecast in announced {
-    text.add("\n{board.row(presenters[place].label(), board.percents(forecast))}")
-  }
-
-  text
-}
-
-fn Contest.results_page(self, place: Size, outcome: Outcome) -> Text {
-  view = outcome.weather.sky.seen_by(@presenters[place].jacket)
-  "=== THE STORMS MOVE ===\n{chart.after(view)}\n\n{@scores(outcome)}"
-}
-
-fn Contest.scores(self, outcome: Outcome) -> Text {
-  earned = @round_standings(outcome)
-  var rows: List<Text> = [
-    board.row("Announced>final", board.towns() + ["Points", "Total"]),
-    board.row("The weather", board.weather(outcome.weather.rainfall)),
-    board.row("The true odds", board.percents(outcome.true_odds)),
-  ]
-  for place, card in outcome.cards {
-    presenter = @presenters[place]
-    points = [earned[place].points, presenter.total.points]
-    rows.push(board.row(presenter.label(), board.changes(card) + points.map(n => n.with_commas())))
-  }
-
-  "{rows.join("\n")}\n\n{standings.round_verdicts(earned)}"
-}
-
 fn Contest.round_standings(self, outcome: Outcome) -> List<Standing> {
   List.filled_by(@presenters.size, place => {
     standings.of_round(@presenters[place].name, place, outcome)
@@ -511,25 +432,4 @@ fn Contest.place_of(self, name: Str) -> Size {
 
   @presenters.find_where(presenter => presenter.name == name)
     else panic("everyone in a studio is in its contest")
-}
-
-fn Contest.tell_announcement(self, edit mail: Mail, place: Size, forecast: Forecast) {
-  @tell_all(edit mail, "{@presenters[place].label()} says: {board.sentence(forecast)}.")
-}
-
-fn Contest.tell_locked(self, edit mail: Mail, place: Size, final: Forecast) {
-  name = @presenters[place].name
-  @tell_each(edit mail, listener => {
-    if listener == place { "Locked: {board.sentence(final)}." } else { "{name} has locked in." }
-  })
-}
-
-fn Contest.tell_all(self, edit mail: Mail, text: Str) { @tell_each(edit mail, _ => text) }
-
-fn Contest.tell_each(self, edit mail: Mail, text_for: fn(Size) -> Text) {
-  for place in 0..@presenters.size { @tell(edit mail, place, text_for(place)) }
-}
-
-fn Contest.tell(self, edit mail: Mail, place: Size, text: Str) {
-  if @presenters[place].is_connected() { mail.tell(@presenters[place].name, text) }
 }
