@@ -159,7 +159,7 @@ pub fn Contest.look(self, edit mail: Mail, name: Str) {
   page = if @outcome is some(outcome) {
     @results_page(place, outcome)
   } else {
-    "{@map_page(place)}\n\n{@announcements()}"
+    "{@map_page(place)}\n\n{announcements_table(@presenters, @round.announcements())}"
   }
 
   mail.tell(name, "{page}\n\n{@prompt(place)}")
@@ -278,7 +278,10 @@ fn Contest.call_speaker(edit self, edit mail: Mail) {
   }
 
   @restart_clock()
-  if @round.speaker() is none { @tell_all(edit mail, "\n{@announcements()}\n") }
+  if @round.speaker() is none {
+    @tell_all(edit mail, "\n{announcements_table(@presenters, @round.announcements())}\n")
+  }
+
   @tell_each(edit mail, place => @prompt(place))
   if @round.speaker() is none { @lock_in_computers(edit mail) }
 }

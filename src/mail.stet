@@ -10,6 +10,6 @@ pub fn Mail.tell(edit self, name: Str, text: Str) {
   @letters.push(Letter { to: name, text: "{text}\n" })
 }
 
-pub fn Mail.tell_each(edit self, names: [Text], text: Str) {
+pub fn Mail.tell_all(edit self, names: [Text], text: Str) {
   for name in names { @tell(name, text) }
 }

@@ -135,7 +135,7 @@ pub fn Studio.enforce_deadline(edit self, edit mail: Mail) -> List<Text> {
   @misses.extend(late)
   if @contest is not none {
     warned = late.filter(name => @misses_by(name) == max_misses - 1)
-    mail.tell_each(warned, "Miss one more step and you'll lose your seat.")
+    mail.tell_all(warned, "Miss one more step and you'll lose your seat.")
   }
 
   quiet = late.filter(name => @misses_by(name) >= max_misses)
@@ -151,7 +151,7 @@ fn Studio.send_away(edit self, edit mail: Mail, names: [Text]) {
     @members.has(member) != (member is :person(name) and names.has(name))
   }
 
-  mail.tell_each(names, manual.quiet_goodbye)
+  mail.tell_all(names, manual.quiet_goodbye)
   var afterwards = Mail {}
   for at, name in names {
     invariant every member in old @members {
@@ -198,19 +198,19 @@ fn Studio.walk_in(edit self, edit mail: Mail, member: Member) {
 
   @members.push(member)
   @pace.count_one(Clock.monotonic())
-  mail.tell_each(@people(), "{member.name()} walks in. {@roll_call()}")
+  mail.tell_all(@people(), "{member.name()} walks in. {@roll_call()}")
 }
 
 fn Studio.tell_departure(edit self, edit mail: Mail, name: Str) {
   @pace.count_one(Clock.monotonic())
-  mail.tell_each(@people(), "{name} has left. {@roll_call()}")
+  mail.tell_all(@people(), "{name} has left. {@roll_call()}")
 }
 
 fn Studio.start_contest(edit self, edit mail: Mail, name: Str) {
   if @members.size < min_presenters { fail refusal(@next_step()) }
 
   seed = @settings.seed else Seed.random()
-  mail.tell_each(@people(), "{name} starts the contest.")
+  mail.tell_all(@people(), "{name} starts the contest.")
   @contest = Contest.start(edit mail, @members, seed, @settings.time_limit)
   @misses.clear()
   @last_contest = none
@@ -220,7 +220,7 @@ fn Studio.clear_finished_contest(edit self, edit mail: Mail) {
   if @contest is some(contest) and contest.is_over() {
     @last_contest = FinishedContest { contest, people: @people() }
     @contest = none
-    mail.tell_each(@people(), "\n{@roll_call()}")
+    mail.tell_all(@people(), "\n{@roll_call()}")
   }
 }
 

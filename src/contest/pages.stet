@@ -39,8 +39,8 @@ fn Contest.speaking_order(self) -> Text {
   labels.chunks(3).map(line => line.join(", ")).join(",\n       ")
 }
 
-fn Contest.announcements(self) -> Text { announcements_table(@presenters, @round.announcements()) }
-
+// It isn't given the whole contest, so that the proof in secrecy.stet can see that it has no
+// secret.
 fn announcements_table(presenters: [Presenter], announced: [Forecast?]) -> Text {
   var text = board.row("Announced", board.towns())
   for place, forecast in announced {

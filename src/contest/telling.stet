@@ -28,6 +28,7 @@ fn Contest.tell_locked(self, edit mail: Mail, place: Size, final: Forecast) {
 
 fn Contest.tell_all(self, edit mail: Mail, text: Str) { @tell_each(edit mail, _ => text) }
 
+// Each presenter gets the text for their own place.
 fn Contest.tell_each(self, edit mail: Mail, text_for: fn(Size) -> Text) {
   for place in 0..@presenters.size { @tell(edit mail, place, text_for(place)) }
 }
