@@ -20,8 +20,9 @@ pub type Studio {
   members: List<Member> = [],  // the computers and whoever is connected, in order of arrival
   pace: Pace = Pace(),
   contest: Contest? = none,
-  // a person's name for each step that they've missed since their last move
-  misses: List<Text> = [],
+  // How many steps each person has missed since their last move. A leaver's count stays, but no
+  // namesake can be charged with it: nobody joins during a contest, and the next one clears it.
+  misses: Map<Text, Int> = Map(),
   last_contest: FinishedContest? = none,  // until the next one starts
 }
   claim @members.size <= max_presenters
@@ -37,6 +38,8 @@ pub type Studio {
 
 // Its people may still ask `why`. They're those who played to the end, and haven't left since.
 data FinishedContest { contest: Contest, people: List<Text> }
+
+spec fn missed_steps(studio: Studio, name: Str) -> Int { studio.misses.get(name) else 0 }
 
 pub fn Studio.new(settings: Settings) -> Studio { Studio { settings } }
 
@@ -80,14 +83,15 @@ pub fn Studio.leave(edit self, edit mail: Mail, name: Str) {
 }
 
 pub fn Studio.act(edit self, edit mail: Mail, name: Str, action: Action) {
-  claim @misses
-    == if succeeds and action is :start {
-      []
-    } else if succeeds and action is :forecast(_) | :revise(_) | :keep | :next {
-      (old @misses).filter(late => late != name)
+  // A count is cleared by that person's own accepted move, or by a new contest, and nothing else.
+  spec is_move = action is :forecast(_) | :revise(_) | :keep | :next
+  claim every person: Text {
+    if succeeds and (action is :start or (is_move and person == name)) {
+      missed_steps(self, person) == 0
     } else {
-      old @misses
+      missed_steps(self, person) == missed_steps(old self, person)
     }
+  }
 
   // During a contest or after it, nobody is given the answer for another's jacket.
   claim before Contest.why(_, _, asker, _) { asker == name }
@@ -104,7 +108,7 @@ pub fn Studio.act(edit self, edit mail: Mail, name: Str, action: Action) {
     :next => contest.get_ready(edit mail, name)
   }
 
-  if action is :forecast(_) | :revise(_) | :keep | :next { @misses.retain(late => late != name) }
+  if action is :forecast(_) | :revise(_) | :keep | :next { @misses.swap_remove(name) }
   @clear_finished_contest(edit mail)
 }
 
@@ -114,36 +118,60 @@ pub fn Studio.is_overdue(self) -> Bool { @contest is some(contest) and contest.i
 pub fn Studio.enforce_deadline(edit self, edit mail: Mail) -> List<Text> {
   // Once the time is up, those who were being waited for have missed a step, and only they have.
   spec owing = (old @contest).map(contest => contest.awaited()) else []
-  claim @misses == if Contest.is_overdue returned true { old @misses + owing } else { old @misses }
+  claim every name: Text {
+    missed_steps(self, name) - missed_steps(old self, name)
+      == if Contest.is_overdue returned true { owing.count(other => other == name) } else { 0 }
+  }
 
   // A seat is lost at the third miss, and at no other time.
   claim every name: Text {
     result.has(name)
-      == (@misses != old @misses and owing.has(name) and @misses.count(late => late == name) >= 3)
+      == (missed_steps(self, name) > missed_steps(old self, name) and missed_steps(self, name) >= 3)
   }
 
   claim every member in old @members {
     @members.has(member) != (member is :person(name) and result.has(name))
   }
 
+  late = @end_overdue_step(edit mail)
+  @count_misses(late)
+  @give_last_warnings(edit mail, late)
+  quiet = late.filter(name => @misses[name] >= max_misses)
+  @send_away(edit mail, quiet)
+  quiet
+}
+
+// Returns the people that the step was still waiting for, or nobody if no step's time is up.
+fn Studio.end_overdue_step(edit self, edit mail: Mail) -> List<Text> {
   edit contest = @contest else return []
   if not contest.is_overdue() { return [] }
   late = contest.awaited()
   contest.enforce_deadline(edit mail)
   @clear_finished_contest(edit mail)
-
-  @misses.extend(late)
-  if @contest is not none {
-    warned = late.filter(name => @misses_by(name) == max_misses - 1)
-    mail.tell_all(warned, "Miss one more step and you'll lose your seat.")
-  }
-
-  quiet = late.filter(name => @misses_by(name) >= max_misses)
-  @send_away(edit mail, quiet)
-  quiet
+  late
 }
 
-fn Studio.misses_by(self, name: Str) -> Int { @misses.count(late => late == name) }
+fn Studio.count_misses(edit self, late: [Text]) {
+  claim every name: Text {
+    missed_steps(self, name) == missed_steps(old self, name) + late.count(other => other == name)
+  }
+
+  for at, person in late {
+    invariant every name: Text {
+      missed_steps(self, name)
+        == missed_steps(old self, name) + late[..at].count(other => other == name)
+    }
+
+    @misses.get_or_insert(person, 0) += 1
+  }
+}
+
+// Once the contest is over, there's no step left to miss.
+fn Studio.give_last_warnings(self, edit mail: Mail, late: [Text]) {
+  if @contest is none { return }
+  warned = late.filter(name => @misses[name] == max_misses - 1)
+  mail.tell_all(warned, "Miss one more step and you'll lose your seat.")
+}
 
 // The goodbye is the last that they're told, so they don't hear each other leave.
 fn Studio.send_away(edit self, edit mail: Mail, names: [Text]) {
