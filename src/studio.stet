@@ -59,11 +59,10 @@ pub fn Studio.join(edit self, edit mail: Mail, name: Str) {
 
   // People come first, so the computer that arrived last gives up its seat.
   if @members.size >= max_presenters {
-    at = @members.find_last_where(member => member is :computer(_, _))
+    leaver = @members.last_where(member => member is :computer(_, _))
       else fail refusal("That studio is full. Pick another with 'join NAME STUDIO'.")
 
-    leaver = @members.remove(at)
-    @tell_departure(edit mail, leaver.name())
+    @walk_out(edit mail, leaver)
   }
 
   @walk_in(edit mail, :person(name))
@@ -72,13 +71,13 @@ pub fn Studio.join(edit self, edit mail: Mail, name: Str) {
 pub fn Studio.leave(edit self, edit mail: Mail, name: Str) {
   claim every member in old @members { @members.has(member) == (member != :person(name)) }
 
-  @members.retain(member => member != :person(name))
   if edit @last_contest is some(last) { last.people.retain(person => person != name) }
   if edit @contest is some(contest) {
+    @members.retain(member => member != :person(name))
     contest.leave(edit mail, name)
-    @clear_finished_contest(edit mail)
+    @go_off_air_if_over(edit mail)
   } else {
-    @tell_departure(edit mail, name)
+    @walk_out(edit mail, :person(name))
   }
 }
 
@@ -109,7 +108,7 @@ pub fn Studio.act(edit self, edit mail: Mail, name: Str, action: Action) {
   }
 
   if action is :forecast(_) | :revise(_) | :keep | :next { @misses.swap_remove(name) }
-  @clear_finished_contest(edit mail)
+  @go_off_air_if_over(edit mail)
 }
 
 pub fn Studio.is_overdue(self) -> Bool { @contest is some(contest) and contest.is_overdue() }
@@ -147,7 +146,7 @@ fn Studio.end_overdue_step(edit self, edit mail: Mail) -> List<Text> {
   if not contest.is_overdue() { return [] }
   late = contest.awaited()
   contest.enforce_deadline(edit mail)
-  @clear_finished_contest(edit mail)
+  @go_off_air_if_over(edit mail)
   late
 }
 
@@ -214,13 +213,13 @@ fn Studio.invite(edit self, edit mail: Mail, style: Style) {
 }
 
 fn Studio.dismiss(edit self, edit mail: Mail, name: Str) {
-  at = @members.find_where(member => member is :computer(_, _) and member.name() == name)
+  leaver = @members.first_where(member => member is :computer(_, _) and member.name() == name)
     else fail refusal("No computer presenter in this studio has that name.")
 
-  _ = @members.remove(at)
-  @tell_departure(edit mail, name)
+  @walk_out(edit mail, leaver)
 }
 
+// This and `walk_out` are the comings and goings between contests, which count toward the pace.
 fn Studio.walk_in(edit self, edit mail: Mail, member: Member) {
   proved require @members.size < max_presenters
 
@@ -229,9 +228,10 @@ fn Studio.walk_in(edit self, edit mail: Mail, member: Member) {
   mail.tell_all(@people(), "{member.name()} walks in. {@roll_call()}")
 }
 
-fn Studio.tell_departure(edit self, edit mail: Mail, name: Str) {
+fn Studio.walk_out(edit self, edit mail: Mail, member: Member) {
+  @members.retain(other => other != member)
   @pace.count_one(Clock.monotonic())
-  mail.tell_all(@people(), "{name} has left. {@roll_call()}")
+  mail.tell_all(@people(), "{member.name()} has left. {@roll_call()}")
 }
 
 fn Studio.start_contest(edit self, edit mail: Mail, name: Str) {
@@ -244,7 +244,7 @@ fn Studio.start_contest(edit self, edit mail: Mail, name: Str) {
   @last_contest = none
 }
 
-fn Studio.clear_finished_contest(edit self, edit mail: Mail) {
+fn Studio.go_off_air_if_over(edit self, edit mail: Mail) {
   if @contest is some(contest) and contest.is_over() {
     @last_contest = FinishedContest { contest, people: @people() }
     @contest = none
