@@ -66,11 +66,20 @@ pub fn State.leave(edit self, edit tx: Tx, pass: Pass) {
   @outboxes.remove(pass)
   seat = @seat_held_by(pass) else return
   var mail = Mail {}
-  edit studio = @studios.at_to_edit(seat.studio)
-  studio.leave(edit mail, seat.name)
-  if studio.is_empty() { @studios.remove(seat.studio) }
-  @holders.remove(seat)
+  @studios.at_to_edit(seat.studio).leave(edit mail, seat.name)
   @deliver(edit tx, seat.studio, mail)
+  @free_seat(seat)
+}
+
+// Frees the seat of someone who has left their studio, and drops the studio if it's empty. Deliver
+// the mail first, since a letter reaches its reader by the seat's holder.
+fn State.free_seat(edit self, seat: Seat) {
+  @holders.remove(seat)
+
+  // If several left together, the studio may have gone with the first of their seats.
+  if @studios.get(seat.studio) is some(studio) and studio.is_empty() {
+    @studios.remove(seat.studio)
+  }
 }
 
 fn State.seat_held_by(self, pass: Pass) -> Seat? {
@@ -99,12 +108,11 @@ fn State.enforce_deadline(edit self, edit tx: Tx, name: Str) {
   var mail = Mail {}
   edit studio = @studios.get_to_edit(name) else return
   quiet = studio.enforce_deadline(edit mail)
-  if studio.is_empty() { @studios.remove(name) }
   @deliver(edit tx, name, mail)
   for person in quiet {
     seat = Seat { studio: name, name: person }
     @outboxes.at_to_edit(@holders.at(seat)).is_last = true
-    @holders.remove(seat)
+    @free_seat(seat)
   }
 }
 
