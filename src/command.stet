@@ -3,7 +3,7 @@ import ./computer { Style }
 import ./scoring { Forecast, Percent }
 import ./sky { Town, town_names }
 
-const max_name_size = 12
+pub const max_name_size = 12
 const default_studio = "main"
 
 // Other players see names, so one can't hold anything that could pass for the server's own words

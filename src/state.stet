@@ -116,7 +116,8 @@ fn State.enforce_deadline(edit self, edit tx: Tx, name: Str) {
   }
 }
 
-pub fn State.pause(self, studio: Str) -> Duration { @studios.at(studio).pause() }
+// How long whoever caused this studio's latest coming or going has to wait.
+pub fn State.flood_delay(self, studio: Str) -> Duration { @studios.at(studio).flood_delay() }
 
 pub fn State.has_output(self, pass: Pass) -> Bool { not @outboxes.at(pass).text.is_empty() }
 

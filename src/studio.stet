@@ -46,7 +46,7 @@ pub fn Studio.new(settings: Settings) -> Studio { Studio { settings } }
 // Computers don't keep a studio open.
 pub fn Studio.is_empty(self) -> Bool { @people().is_empty() }
 
-pub fn Studio.pause(self) -> Duration { @pace.pause(Clock.monotonic()) }
+pub fn Studio.flood_delay(self) -> Duration { @pace.delay(Clock.monotonic()) }
 
 pub fn Studio.join(edit self, edit mail: Mail, name: Str) {
   if @contest is not none {
@@ -256,6 +256,7 @@ fn Studio.people(self) -> List<Text> {
   @members.filter(member => member is :person(_)).map(member => member.name())
 }
 
+// Every coming and going is told with this, so the interval in pace.stet depends on its length.
 fn Studio.roll_call(self) -> Text {
   "In the studio: {@members.map(member => member.name()).join(", ")}.\n{@next_step()}"
 }

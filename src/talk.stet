@@ -121,11 +121,11 @@ fn Session.run(edit self, edit connection: listener.Connection, line: Str) -> Te
 // Slows a flood of comings and goings. Whoever caused one waits afterwards, in their seat, so no
 // more than six can be waiting, and a newcomer is never stuck behind a flood of connections.
 fn keep_pace(edit connection: listener.Connection, studio: Str) {
-  pause = shared_state.read(Shared, state => state.pause(studio))
-  if pause == 0s { return }
+  delay = shared_state.read(Shared, state => state.flood_delay(studio))
+  if delay == 0s { return }
 
   // The flush comes last, or a client could skip the wait by resetting its connection.
-  _ = tasks.sleep(pause)
+  _ = tasks.sleep(delay)
   connection.flush()
 
   // A shutdown would otherwise wait while the rest of the flood is answered.
