@@ -6,8 +6,6 @@ pub const welcome = """
   Type 'join NAME' to play, 'rules' to learn how, or 'help' for the commands.
   """
 
-pub const quiet_goodbye = "You were quiet for too long. Goodbye."
-
 pub const help = """
   join NAME [STUDIO]    take a seat, in the studio 'main' unless you name one
   invite [STYLE]        add a computer: sunny, stubborn or careful (the default)

@@ -3,6 +3,7 @@
 import shared_state { SharedState, Table, Tx, Visitor }
 import tasks
 import ./command { Action, refusal }
+import ./goodbye
 import ./mail { Mail }
 import ./studio { Settings, Studio }
 
@@ -136,5 +137,5 @@ fn State.deliver(edit self, edit tx: Tx, studio: Str, mail: Mail) {
 fn Outbox.add(edit self, text: Str) {
   if @is_last { return }
   @is_last = @text.size + text.size > max_outbox_size
-  @text.add(if @is_last { "You fell too far behind. Goodbye.\n" } else { text })
+  @text.add(if @is_last { "{goodbye.too_far_behind}\n" } else { text })
 }

@@ -2,8 +2,8 @@
 import ./command { Action, refusal }
 import ./computer { Style }
 import ./contest { Contest }
+import ./goodbye
 import ./mail { Mail }
-import ./manual
 import ./member { Member }
 import ./pace { Pace }
 import ./seed { Seed }
@@ -178,7 +178,7 @@ fn Studio.send_away(edit self, edit mail: Mail, names: [Text]) {
     @members.has(member) != (member is :person(name) and names.has(name))
   }
 
-  mail.tell_all(names, manual.quiet_goodbye)
+  mail.tell_all(names, goodbye.too_quiet)
   var afterwards = Mail {}
   for at, name in names {
     invariant every member in old @members {

@@ -4,6 +4,7 @@ import shared_state
 import tasks
 import server/listener
 import ./command { Refusal, refusal }
+import ./goodbye
 import ./manual
 import ./state { Outbox, Pass, Seat, Shared }
 
@@ -99,7 +100,7 @@ fn Session.run(edit self, edit connection: listener.Connection, line: Str) -> Te
     :help => manual.help
     :quit => {
       @has_quit = true
-      "Goodbye."
+      goodbye.after_quit
     }
     :join(name, studio) => {
       if @player is not none { fail refusal("You already have a seat.") }
@@ -135,9 +136,9 @@ fn keep_pace(edit connection: listener.Connection, studio: Str) {
 // The listener calls this whenever a connection ends, unless handle_connection returned normally.
 pub fn send_goodbye(socket: net.Conn, reason: listener.EndReason) {
   match reason {
-    :full => _ = Net.write(socket, "The server is full. Try again later.\n")
-    :draining => _ = Net.write(socket, "The server is shutting down. Goodbye.\n")
-    :idle => _ = Net.write(socket, "{manual.quiet_goodbye}\n")
+    :full => _ = Net.write(socket, "{goodbye.server_full}\n")
+    :draining => _ = Net.write(socket, "{goodbye.shutting_down}\n")
+    :idle => _ = Net.write(socket, "{goodbye.too_quiet}\n")
     :too_long | :stopped(_) | :closed | :aborted => {}
   }
 }
