@@ -1,7 +1,7 @@
 // Lays forecasts out as text, with a column for each town.
 import ./round { Card }
-import ./scoring { Forecast, Rainfall, town_count }
-import ./sky { town_names }
+import ./scoring { Forecast, Rainfall }
+import ./town { Town, town_count, town_names }
 
 const label_width = 21  // the longest name, and the longest color in brackets
 const column_width = 9
@@ -27,7 +27,7 @@ pub fn changes(card: Card) -> List<Text> {
   List.filled_by(town_count, town => "{chance(card.announced, town)}>{chance(card.final, town)}")
 }
 
-fn chance(forecast: Forecast?, town: Int) -> Text {
+fn chance(forecast: Forecast?, town: Town) -> Text {
   if forecast is some(chances) { "{chances[town]}" } else { "-" }
 }
 

@@ -1,5 +1,6 @@
 // Draws a presenter's map in plain text. It's given only a View, which has none of their color.
-import ./sky { Square, Storm, View, height, town_names, width, wind_speed }
+import ./sky { Square, Storm, View, height, width, wind_speed }
+import ./town { Town, town_letter, town_names }
 
 // The map to study.
 pub fn before(view: View) -> Text {
@@ -54,14 +55,14 @@ fn draw(view: View, cell: fn(Square) -> Text) -> Text {
     }
 
     text.add("|")
-    if town_names.get(y) is some(name) { text.add("  {marker(y)} {name}") }
+    if Town.of(y) is some(town) { text.add("  {marker(town)} {town_names[town]}") }
     text.add("\n")
   }
 
   text + border
 }
 
-fn marker(town: Int) -> Text { "[{town_names[town].first_bytes(1)}]" }
+fn marker(town: Town) -> Text { "[{town_letter(town)}]" }
 
 fn wind_line(view: View) -> Text {
   direction = match view.wind {

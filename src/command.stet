@@ -1,7 +1,7 @@
 // Turns a line that a player typed into a command.
 import ./computer { Style }
 import ./scoring { Forecast, Percent }
-import ./sky { Town, town_names }
+import ./town { Town, town_letter, town_names }
 
 pub const max_name_size = 12
 const default_studio = "main"
@@ -80,9 +80,13 @@ fn parse_person(word: Str) -> Name fails Refusal {
 
 // A town goes by its name or its first letter.
 fn find_town(word: Str) -> Town? {
-  town_names.find_where(name => {
-    word.equals_no_case_ascii(name) or word.equals_no_case_ascii(name.first_bytes(1))
-  })
+  for town, name in town_names {
+    if word.equals_no_case_ascii(name) or word.equals_no_case_ascii(town_letter(town)) {
+      return town
+    }
+  }
+
+  none
 }
 
 fn parse_forecast(words: [Str]) -> Forecast fails Refusal {

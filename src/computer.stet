@@ -1,5 +1,6 @@
 // How a computer presenter forecasts. It's given only its own odds and the round's announcements.
-import ./scoring { Forecast, town_count }
+import ./scoring { Forecast }
+import ./town { Town }
 
 pub type Style = sunny | stubborn | careful
 
@@ -34,9 +35,7 @@ pub fn Style.final(self, own_odds: Forecast, heard: [Forecast?]) -> Forecast use
   }
 }
 
-spec fn is_halfway_to_highest(chance: Int, odds: Int, heard: [Forecast?], town: Int) -> Bool {
-  require 0 <= town < town_count
-
+spec fn is_halfway_to_highest(chance: Int, odds: Int, heard: [Forecast?], town: Town) -> Bool {
   chance >= odds
     and (every said in heard {
       if said is some(chances) { chance >= (odds + chances[town]) / 2 }

@@ -12,8 +12,9 @@ import ./member { Member }
 import ./round { Outcome, Round, has_odds_of, keeps_its_word }
 import ./scoring { Forecast, round_points }
 import ./seed { Seed }
-import ./sky { Color, Sky, Town }
+import ./sky { Color, Sky }
 import ./standings { Standing }
+import ./town { Town }
 import ./working
 
 data Presenter {

@@ -10,8 +10,9 @@ import ./computer { Style }
 import ./review
 import ./round { Card }
 import ./scoring { Forecast }
-import ./sky { Color, Sky, Square, Storm, Town, View, Weather }
+import ./sky { Color, Sky, Square, Storm, View, Weather }
 import ./standings { Standing }
+import ./town { Town }
 
 data Entrant {
   name: Text,
@@ -350,7 +351,7 @@ fn own_odds(view: View) -> Forecast {
 }
 
 // Reads the map as a player would, by row from the top and then from the left.
-fn why(view: View, town: Int) -> Text {
+fn why(view: View, town: Town) -> Text {
   (name, here) = (["Ashby", "Corfe", "Dover", "Elgin"][town], view.towns[town])
   var lines = List<(Int, Text)>()
   for y in 0..11 {

@@ -1,7 +1,8 @@
 // Judges a presenter's forecasts by the true odds, and not by the weather, so that luck has no part
 // in it. None of this earns points, or it could pay to give a chance that you don't believe.
 import ./round { Card }
-import ./scoring { Forecast, Percent, town_count }
+import ./scoring { Forecast, Percent }
+import ./town { Town, town_count }
 
 const confident_chance = 75
 const overconfidence_margin = 20
@@ -13,7 +14,7 @@ fn excess_confidence(chance: Percent, true_odds: Percent) -> Int {
   0
 }
 
-pub data Call { town: Int, chance: Percent, true_odds: Percent }
+pub data Call { town: Town, chance: Percent, true_odds: Percent }
 
 // The final chances that were overconfident, with the worst first.
 pub fn overconfident_calls(card: Card, true_odds: Forecast) -> List<Call> {

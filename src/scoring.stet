@@ -1,6 +1,5 @@
 // The scoring rule, and the proof that it rewards honest odds.
-
-pub const town_count = 4
+import ./town { Town, town_count }
 
 pub type Percent = Int where 0 <= it <= 100
 
@@ -96,9 +95,8 @@ pub proof fn final_chances_count_alone(
   final: Forecast,
   other: Forecast,
   rainfall: Rainfall,
-  town: Int,
+  town: Town,
 ) {
-  require 0 <= town < town_count
   require every i in 0..town_count { i == town or final[i] == other[i] }
 
   claim round_points(announced, final, rainfall) - round_points(announced, other, rainfall)
@@ -110,9 +108,8 @@ pub proof fn announced_chances_count_alone(
   other: Forecast,
   final: Forecast?,
   rainfall: Rainfall,
-  town: Int,
+  town: Town,
 ) {
-  require 0 <= town < town_count
   require every i in 0..town_count { i == town or announced[i] == other[i] }
 
   claim round_points(announced, final, rainfall) - round_points(other, final, rainfall)

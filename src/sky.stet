@@ -1,17 +1,13 @@
 // The weather map: how a seed lays it out, what each presenter sees of it, and how it moves.
 import random { Rng }
-import ./scoring { Forecast, Percent, Rainfall, town_count }
+import ./scoring { Forecast, Percent, Rainfall }
+import ./town { town_count }
 
 pub const width = 17
 pub const height = 11
 pub const wind_speed = 3
 const storm_count = 8
 const town_gap = 3
-
-pub const town_names: [Str; town_count] = ["Ashby", "Corfe", "Dover", "Elgin"]
-
-// A town, by its place in `town_names`.
-pub type Town = Int where 0 <= it < town_count
 
 pub table Color | letter: Str {
   red           | "R"

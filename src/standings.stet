@@ -3,7 +3,7 @@ import ./board
 import ./review { Call }
 import ./round { Card, Outcome }
 import ./scoring { round_points }
-import ./sky { town_names }
+import ./town { town_names }
 
 pub data Standing { name: Text, points: Int = 0, learning: Int = 0, overconfident: List<Call> = [] }
 

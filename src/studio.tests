@@ -3,7 +3,8 @@ import tasks
 import ./command { Refusal }
 import ./model { Model, limit_seconds }
 import ./scoring { Forecast }
-import ./sky { Color, Town }
+import ./sky { Color }
+import ./town { Town }
 
 type Player = Int where 0 <= it < 6
 type Step = act(Player, Action) | leave(Player) | time_passes

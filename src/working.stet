@@ -1,8 +1,8 @@
 // Shows the working behind a presenter's own odds. It's given only a View, which has none of their
 // color.
 import ./chart
-import ./scoring { town_count }
-import ./sky { Square, Storm, Town, View, town_names }
+import ./sky { Square, Storm, View }
+import ./town { Town, town_count, town_names }
 
 // The answer to `why`, for one town or with none for all of them.
 pub fn explain(view: View, asked: Town?) -> Text {
