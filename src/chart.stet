@@ -39,7 +39,7 @@ fn moved_marker(storm: Storm) -> Text { "/{storm.color.letter}/" }
 fn hiding_place(view: View, index: Size) -> Text? {
   at = view.storms[index].at
   if not at.is_on_map() { return "off the map" }
-  if view.towns.find(at) is some(town) { return "over {town_names[town]}" }
+  if view.town_squares.find(at) is some(town) { return "over {town_names[town]}" }
   if view.storms[..index].any(storm => storm.at == at) { "under another storm" } else { none }
 }
 
@@ -51,7 +51,9 @@ fn draw(view: View, cell: fn(Square) -> Text) -> Text {
     text.add("|")
     for x in 0..width {
       square = Square { x, y }
-      text.add(if view.towns.find(square) is some(town) { marker(town) } else { cell(square) })
+      text.add(
+        if view.town_squares.find(square) is some(town) { marker(town) } else { cell(square) }
+      )
     }
 
     text.add("|")

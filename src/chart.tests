@@ -52,7 +52,7 @@ test "each square shows what's on it, and nothing else" (seed: u64, jacket: Colo
 
   for y in 0..height {
     for x in 0..width {
-      if view.towns.find(Square { x, y }) is some(town) {
+      if view.town_squares.find(Square { x, y }) is some(town) {
         expect cell_at(studied, x, y) == ["[A]", "[C]", "[D]", "[E]"][town]
         expect cell_at(shown, x, y) == cell_at(studied, x, y)
         continue
@@ -81,7 +81,7 @@ test "a storm that the grid can't show is said to be where it is" (seed: u64, ja
       == squares.count(at => at.x < 0 or at.x > 16 or at.y < 0 or at.y > 10)
     for town, name in town_names {
       expect after(view).count("/{color.letter}/ is over {name}.")
-        == squares.count(at => at == view.towns[town])
+        == squares.count(at => at == view.town_squares[town])
     }
   }
 }

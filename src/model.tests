@@ -330,21 +330,21 @@ fn learning(final: Forecast?, own: Forecast, odds: Forecast) -> Int {
 }
 
 // Tries each of the nine squares where this storm could land.
-fn hits(storm: Storm, view: View, town: Square) -> Int {
+fn hits(storm: Storm, view: View, square: Square) -> Int {
   (x, y) = (storm.at.x + 3 * view.wind.dx, storm.at.y + 3 * view.wind.dy)
   landings = List.filled_by(9, n => Square { x: x + n % 3 - 1, y: y + n / 3 - 1 })
-  landings.count(at => Storm { ..storm, at }.rains_on(town))
+  landings.count(at => Storm { ..storm, at }.rains_on(square))
 }
 
 fn own_odds(view: View) -> Forecast {
   var odds: Forecast = [0; 4]
-  for i, town in view.towns {
+  for town, square in view.town_squares {
     var dry = 1.0
     for storm in view.storms {
-      dry *= 1.0 - F64(storm.strength * hits(storm, view, town)) / 90.0
+      dry *= 1.0 - F64(storm.strength * hits(storm, view, square)) / 90.0
     }
 
-    odds[i] = (100.0 * (1.0 - dry)).round().to_int(0, 100) else panic("it's a percentage")
+    odds[town] = (100.0 * (1.0 - dry)).round().to_int(0, 100) else panic("it's a percentage")
   }
 
   odds
@@ -352,7 +352,7 @@ fn own_odds(view: View) -> Forecast {
 
 // Reads the map as a player would, by row from the top and then from the left.
 fn why(view: View, town: Town) -> Text {
-  (name, here) = (["Ashby", "Corfe", "Dover", "Elgin"][town], view.towns[town])
+  (name, here) = (["Ashby", "Corfe", "Dover", "Elgin"][town], view.town_squares[town])
   var lines = List<(Int, Text)>()
   for y in 0..11 {
     for x in 0..17 {

@@ -34,26 +34,26 @@ pub type Strength = Int where 1 <= it <= 9
 pub data Storm { color: Color, strength: Strength, at: Square }
 
 // The whole map. Its storms are private, so that other modules can only get at them by a View.
-pub type Sky { wind: Wind, towns: [Square; town_count], storms: List<Storm> }
+pub type Sky { wind: Wind, town_squares: [Square; town_count], storms: List<Storm> }
 
 // The map as one presenter sees it.
 pub type View {
   pub readonly jacket: Color,
   pub readonly wind: Wind,
-  pub readonly towns: [Square; town_count],
+  pub readonly town_squares: [Square; town_count],
   pub readonly storms: List<Storm>,
 }
   claim every storm in @storms { storm.color != @jacket }
 
 pub fn Sky.seen_by(self, jacket: Color) -> View {
-  claim result.jacket == jacket and result.wind == @wind and result.towns == @towns
+  claim result.jacket == jacket and result.wind == @wind and result.town_squares == @town_squares
   claim every storm in @storms { result.storms.has(storm) == (storm.color != jacket) }
   claim every storm in result.storms { @storms.has(storm) }
 
   View {
     jacket,
     wind: @wind,
-    towns: @towns,
+    town_squares: @town_squares,
     storms: @storms.filter(storm => storm.color != jacket),
   }
 }
@@ -61,7 +61,7 @@ pub fn Sky.seen_by(self, jacket: Color) -> View {
 // Two maps that are the same but for their storms of this color.
 pub spec fn Sky.differs_only_in(self, color: Color, other: Sky) -> Bool {
   @wind == other.wind
-    and @towns == other.towns
+    and @town_squares == other.town_squares
     and @storms.filter(storm => storm.color != color)
       == other.storms.filter(storm => storm.color != color)
 }
@@ -79,33 +79,34 @@ pub fn Sky.new(seed: u64, round_number: Int, jackets: [Color]) -> Sky {
 
   var rng = random.stream(seed, round_number)
   wind = Wind.all[rng.below(Wind.all.size)]
-  var towns = place_towns(edit rng, wind)
+  var town_squares = place_towns(edit rng, wind)
   first_jacket = rng.below(jackets.size)
   var storms = List<Storm>()
   while storms.size < storm_count {
     // Each storm starts near enough to some town's upwind square to threaten that town.
-    upwind = towns[rng.below(town_count)].blown(wind, -wind_speed)
+    upwind = town_squares[rng.below(town_count)].blown(wind, -wind_speed)
     at = upwind.wobbled(edit rng).wobbled(edit rng)
-    if towns.has(at) or storms.any(storm => storm.at == at) { continue }
+    if town_squares.has(at) or storms.any(storm => storm.at == at) { continue }
     color = jackets[(first_jacket + storms.size) % jackets.size]
     storms.push(Storm { color, strength: rng.between(4, 9), at })
   }
 
-  towns.sort_by(town => town.x)  // A forecast then reads across the map.
-  Sky { wind, towns, storms }
+  town_squares.sort_by(square => square.x)  // A forecast then reads across the map.
+  Sky { wind, town_squares, storms }
 }
 
 // Leaves two squares around each town's upwind square, so that its storms start on the map.
 fn place_towns(edit rng: Rng, wind: Wind) -> [Square; town_count] {
   loop {
-    var towns = [Square { x: 0, y: 0 }; town_count]
-    for edit town in towns {
+    var squares = [Square { x: 0, y: 0 }; town_count]
+    for edit square in squares {
       upwind = Square { x: rng.between(2, width - 3), y: rng.between(2, height - 3) }
-      town = upwind.blown(wind, wind_speed)
+      square = upwind.blown(wind, wind_speed)
     }
 
-    is_spread = towns.all(town => towns.count(other => town.distance(other) < town_gap) == 1)
-    if is_spread and towns.all(town => town.is_on_map()) { return towns }
+    is_spread =
+      squares.all(square => squares.count(other => square.distance(other) < town_gap) == 1)
+    if is_spread and squares.all(square => square.is_on_map()) { return squares }
   }
 }
 
@@ -136,33 +137,34 @@ pub fn Sky.move_storms(self, edit dice: Rng) -> Weather {
   }
 
   var rainfall: Rainfall = [false; town_count]
-  for i, town in @towns { rainfall[i] = storms.any(storm => storm.rains_on(town)) }
-  Weather { sky: Sky { wind: @wind, towns: @towns, storms }, rainfall }
+  for town, square in @town_squares { rainfall[town] = storms.any(storm => storm.rains_on(square)) }
+  Weather { sky: Sky { wind: @wind, town_squares: @town_squares, storms }, rainfall }
 }
 
 // What someone who saw every storm would forecast, to the nearest percent.
 pub fn Sky.true_odds(self) -> Forecast {
   var odds: Forecast = [0; town_count]
-  for i, town in @towns { odds[i] = @chance_of_rain(town) }
+  for town, square in @town_squares { odds[town] = @chance_of_rain(square) }
   odds
 }
 
 // A presenter's own odds: what the true odds would be if their map had all of the storms.
 pub fn View.odds(self) -> Forecast {
-  Sky { wind: @wind, towns: @towns, storms: @storms }.true_odds()
+  Sky { wind: @wind, town_squares: @town_squares, storms: @storms }.true_odds()
 }
 
-fn Sky.chance_of_rain(self, town: Square) -> Percent {
+fn Sky.chance_of_rain(self, square: Square) -> Percent {
   var dry = 1.0
-  for storm in @storms { dry *= 1.0 - F64(storm.chances_in_90(@wind, town)) / 90.0 }
+  for storm in @storms { dry *= 1.0 - F64(storm.chances_in_90(@wind, square)) / 90.0 }
   (100.0 * (1.0 - dry)).round().to_int(0, 100) else panic("a chance is between 0 and 1")
 }
 
-// The chance that it lasts and wets this town: tenths for lasting, times ninths for where it lands.
-pub fn Storm.chances_in_90(self, wind: Wind, town: Square) -> Int {
+// The chance that it lasts and wets this square: tenths for lasting, times ninths for where it
+// lands.
+pub fn Storm.chances_in_90(self, wind: Wind, square: Square) -> Int {
   aim = @at.blown(wind, wind_speed)
-  @strength * wobbles_in_reach(aim.x - town.x) * wobbles_in_reach(aim.y - town.y)
+  @strength * wobbles_in_reach(aim.x - square.x) * wobbles_in_reach(aim.y - square.y)
 }
 
-// Of the three wobbles along one axis, how many leave a storm within a square of the town.
+// Of the three wobbles along one axis, how many leave a storm near enough to wet that square.
 fn wobbles_in_reach(offset: Int) -> Int { max(3 - offset.abs(), 0) }

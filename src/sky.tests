@@ -1,13 +1,13 @@
 const three_jackets: [Color; 3] = [:red, :green, :blue]
 
 fn sky_with(wind: Wind, storms: [Storm]) -> Sky {
-  towns = [
+  town_squares = [
     Square { x: 8, y: 5 },
     Square { x: 0, y: 0 },
     Square { x: 16, y: 0 },
     Square { x: 0, y: 10 },
   ]
-  Sky { wind, towns, storms: copy storms }
+  Sky { wind, town_squares, storms: copy storms }
 }
 
 fn red(strength: Strength, x: Int, y: Int) -> Storm {
@@ -24,7 +24,7 @@ test "everything has its own square on the map, and everyone misses a fair share
   for players in 3..=6 {
     jackets = Color.all[..players]
     sky = Sky(seed, 1, jackets)
-    squares = sky.storms.map(storm => storm.at) + sky.towns.map(town => town)
+    squares = sky.storms.map(storm => storm.at) + sky.town_squares.map(square => square)
     expect squares.all(square => square.is_on_map())
     expect Set.of(squares).size == 12
     for jacket in jackets {

@@ -11,7 +11,7 @@ pub fn explain(view: View, asked: Town?) -> Text {
 }
 
 fn explain_town(view: View, town: Town) -> Text {
-  (name, square) = (town_names[town], view.towns[town])
+  (name, square) = (town_names[town], view.town_squares[town])
   storms = threats(view, square)
   if storms.is_empty() { return "The map shows no storm that can wet {name}." }
 
@@ -26,22 +26,22 @@ fn explain_town(view: View, town: Town) -> Text {
   text + "Together they give {view.odds()[town]}%."
 }
 
-// The storms that can wet this town. The likeliest is first, and a tie goes in reading order.
-fn threats(view: View, town: Square) -> List<Storm> {
+// The storms that can wet this square. The likeliest is first, and a tie goes in reading order.
+fn threats(view: View, square: Square) -> List<Storm> {
   claim every storm in view.storms {
-    result.has(storm) == (storm.chances_in_90(view.wind, town) > 0)
+    result.has(storm) == (storm.chances_in_90(view.wind, square) > 0)
   }
 
   claim every storm in result { view.storms.has(storm) and storm.color != view.jacket }
 
   view.storms
-    .filter(storm => storm.chances_in_90(view.wind, town) > 0)
-    .sorted_by(storm => (-storm.chances_in_90(view.wind, town), storm.at.y, storm.at.x))
+    .filter(storm => storm.chances_in_90(view.wind, square) > 0)
+    .sorted_by(storm => (-storm.chances_in_90(view.wind, square), storm.at.y, storm.at.x))
 }
 
-// Where a square is from a town, as in "3 north and 1 west".
-fn bearing(town: Square, square: Square) -> Text {
-  (down, right) = (square.y - town.y, square.x - town.x)
+// Where one square is from another, as in "3 north and 1 west".
+fn bearing(from: Square, to: Square) -> Text {
+  (down, right) = (to.y - from.y, to.x - from.x)
   var legs = List<Text>()
   if down != 0 {
     legs.push("{down.abs()} {if down < 0 { "north" } else { "south" }}")
