@@ -71,10 +71,9 @@ pub fn Studio.join(edit self, edit mail: Mail, name: Str) {
 pub fn Studio.leave(edit self, edit mail: Mail, name: Str) {
   claim every member in old @members { @members.has(member) == (member != :person(name)) }
 
-  if edit @last_contest is some(last) { last.people.retain(person => person != name) }
   if edit @contest is some(contest) {
-    @members.retain(member => member != :person(name))
     contest.leave(edit mail, name)
+    @unseat(:person(name))
     @go_off_air_if_over(edit mail)
   } else {
     @walk_out(edit mail, :person(name))
@@ -229,9 +228,17 @@ fn Studio.walk_in(edit self, edit mail: Mail, member: Member) {
 }
 
 fn Studio.walk_out(edit self, edit mail: Mail, member: Member) {
-  @members.retain(other => other != member)
+  @unseat(member)
   @pace.count_one(Clock.monotonic())
   mail.tell_all(@people(), "{member.name()} has left. {@roll_call()}")
+}
+
+// The right to the last contest's `why` goes with the seat, or a namesake who joined would get it.
+fn Studio.unseat(edit self, member: Member) {
+  @members.retain(other => other != member)
+  if member is :person(name) and edit @last_contest is some(last) {
+    last.people.retain(person => person != name)
+  }
 }
 
 fn Studio.start_contest(edit self, edit mail: Mail, name: Str) {
